@@ -1,0 +1,40 @@
+// Exact money. Amounts come from input and have no limit, so a result that doesn't fit is a
+// failure.
+
+pub type Money = Decimal(2)
+pub type Cost = Money where it >= 0, "can't be negative"
+
+pub data TooLarge {}
+
+TooLarge is Shown {
+  fn text(self) -> Text { "the amounts or distances are too large to add up" }
+}
+
+pub fn plus(a: Money, b: Money) -> Money { a.checked_add(b) else fail TooLarge {} }
+
+pub fn minus(a: Money, b: Money) -> Money { a.checked_sub(b) else fail TooLarge {} }
+
+pub fn times(price: Money, count: Int) -> Money {
+  Money.units(price.units.checked_mul(count) else fail TooLarge {})
+}
+
+// Splits an amount in proportion to the weights, of which at least one has to be positive. The
+// spare cents go to the parts that rounding cut the most, and on a tie to the earliest.
+pub fn split(amount: Cost, weights: [Int]) -> List<Money> {
+  proved require every weight in weights { weight >= 0 }
+  proved require weights.sum() > 0
+
+  claim result.size == weights.size
+  claim result.sum(part => part.units) == amount.units
+  claim every part in result { part >= 0 }
+  claim every i in 0..weights.size {
+    is_within_a_cent(result[i].units, amount.units, weights[i], weights.sum())
+  }
+
+  amount.split_by_weights(weights) else never
+}
+
+// Whether `part` is less than one cent away from `amount * weight / whole`.
+pub spec fn is_within_a_cent(part: Int, amount: Int, weight: Int, whole: Int) -> Bool {
+  (part - 1) * whole < amount * weight < (part + 1) * whole
+}
