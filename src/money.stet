@@ -1,21 +1,15 @@
-// Exact money. Amounts come from input and have no limit, so a result that doesn't fit is a
-// failure.
+// Exact money. Amounts have no set limit, so a result that does not fit is a failure.
+import ./problems { Problem }
 
 pub type Money = Decimal(2)
 pub type Cost = Money where it >= 0, "can't be negative"
 
-pub data TooLarge {}
+pub fn plus(a: Money, b: Money) -> Money { a.checked_add(b) else fail Problem.too_large }
 
-TooLarge is Shown {
-  fn text(self) -> Text { "the amounts or distances are too large to add up" }
-}
-
-pub fn plus(a: Money, b: Money) -> Money { a.checked_add(b) else fail TooLarge {} }
-
-pub fn minus(a: Money, b: Money) -> Money { a.checked_sub(b) else fail TooLarge {} }
+pub fn minus(a: Money, b: Money) -> Money { a.checked_sub(b) else fail Problem.too_large }
 
 pub fn times(price: Money, count: Int) -> Money {
-  Money.units(price.units.checked_mul(count) else fail TooLarge {})
+  Money.units(price.units.checked_mul(count) else fail Problem.too_large)
 }
 
 // Splits an amount in proportion to the weights, of which at least one has to be positive. The

@@ -14,8 +14,8 @@ test "the largest amounts and weights can be split" {
 
 test "a result that doesn't fit is refused" {
   most = Money.units(Int.max_value())
-  expect plus(most, 0.01) fails TooLarge {}
-  expect minus(-most, 0.02) fails TooLarge {}
-  expect times(most, 2) fails TooLarge {}
+  expect plus(most, 0.01) fails Problem.too_large
+  expect minus(-most, 0.02) fails Problem.too_large
+  expect times(most, 2) fails Problem.too_large
   expect times(most, -1) == -most
 }
