@@ -1,18 +1,37 @@
 // The reasons why a voyage can't be settled.
 
+pub data Refusal {
+  problem: Problem,
+  entry: Int? = none,  // the log entry that has the problem, counting from 1
+}
+
+Refusal is Shown {
+  fn text(self) -> Text {
+    if @entry is some(number) { "log entry {number}: {@problem}" } else { "{@problem}" }
+  }
+}
+
 pub type Problem =
   | too_large
+  | no_shares
+  | repeated_program(name: Text)
+  | unknown_program(name: Text)
   | no_distance(from: Text, to: Text)
   | not_next(place: Text, next: Text)
   | not_ahead(place: Text)
+  | unfinished(next: Text)
 
 Problem is Shown {
   fn text(self) -> Text {
     match self {
       :too_large => "the amounts or distances are too large to add up"
+      :no_shares => "at least one program needs a share above 0"
+      :repeated_program(name) => "two programs are named {name}"
+      :unknown_program(name) => "no program is named {name}"
       :no_distance(from, to) => "the table has no distance from {from} to {to}"
       :not_next(place, next) => "the next stop is {next}, so going to {place} needs a reason"
       :not_ahead(place) => "{place} isn't one of the stops that are left"
+      :unfinished(next) => "the log ends without a call or a skip for {next}"
     }
   }
 }

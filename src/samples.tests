@@ -1,5 +1,7 @@
 // What the tests have in common.
 import ./distances { Distances }
+import ./money { Cost }
+import ./voyage { Entry, Job, Program, Stop, Voyage }
 
 // A, B and C are the other corners of a rectangle of 30 by 40 miles that starts at Port, and X is
 // at its center.
@@ -9,3 +11,35 @@ pub const sea: Distances = Map.of_pairs([
   ("B", Map.of_pairs([("C", 30), ("X", 25)])),
   ("C", Map.of_pairs([("X", 25)])),
 ])
+
+// The agreed route goes round the rectangle, which is 140 miles at 10.00 each. Each program has one
+// station, and the agreed amounts are 800.00, 620.00 and 580.00.
+pub fn circuit_with(take log: List<Entry>) -> Voyage {
+  Voyage {
+    cost_per_mile: 10,
+    programs: [
+      Program { name: "tide", share: 5 },
+      Program { name: "wave", share: 3 },
+      Program { name: "wind", share: 2 },
+    ],
+    start: "Port",
+    stops: [
+      Stop { place: "A", work: job("tide", 100) },
+      Stop { place: "B", work: job("wave", 200) },
+      Stop { place: "C", work: job("wind", 300) },
+      Stop { place: "Port" },
+    ],
+    distances: sea,
+    log,
+  }
+}
+
+pub fn job(program: Str, cost: Cost) -> List<Job> { [Job { program, cost }] }
+
+pub fn call(place: Str, take work: List<Job> = []) -> Entry { :call(Stop { place, work }) }
+
+// The calls of the agreed route, with their planned work.
+pub const at_a: Entry = call("A", job("tide", 100))
+pub const at_b: Entry = call("B", job("wave", 200))
+pub const at_c: Entry = call("C", job("wind", 300))
+pub const home: Entry = call("Port")

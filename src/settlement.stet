@@ -1,0 +1,60 @@
+// The library's entry point: turns a voyage into a final bill for each program.
+import ./ledger { charge_jobs, no_charges, replay }
+import ./money { Money, minus, plus, split, times }
+import ./problems { Problem, Refusal }
+import ./voyage { Voyage, check_programs }
+
+pub data Settlement {
+  cost: Money,        // the ship's cost, which the bills add up to
+  planned: Money,     // the cost of sailing the agreed route
+  bills: List<Bill>,  // in the order of the voyage's programs
+}
+
+pub data Bill {
+  program: Text,
+  shared: Money,  // its share of the shared costs
+  work: Money,    // the work that was done for it
+  total: Money,
+  agreed: Money,  // what the total would have been if all had gone to plan
+  paid: Money,
+  due: Money,
+  credit: Money,  // toward the next voyage
+}
+
+pub fn settle(voyage: Voyage) -> Settlement fails Refusal {
+  work_out(voyage) catch Problem(problem) { fail Refusal { problem } }
+}
+
+fn work_out(voyage: Voyage) -> Settlement {
+  check_programs(voyage.programs)
+  shares = voyage.programs.map(program => Int(program.share))
+  planned = times(voyage.cost_per_mile, voyage.agreed_route().length(voyage.distances))
+  agreed = agreed_amounts(voyage, split(planned, shares))
+  ledger = replay(voyage)
+  shared = split(planned, shares)
+
+  var bills = List<Bill>()
+  for at, program in voyage.programs {
+    total = plus(shared[at], ledger.work[at])
+    paid = program.paid else agreed[at]
+    bills.push(Bill {
+      program: program.name,
+      shared: shared[at],
+      work: ledger.work[at],
+      total,
+      agreed: agreed[at],
+      paid,
+      due: max(minus(total, paid), 0),
+      credit: max(minus(paid, total), 0),
+    })
+  }
+
+  Settlement { cost: ledger.cost, planned, bills }
+}
+
+// Adds each program's planned work to its part of the planned sailing.
+fn agreed_amounts(voyage: Voyage, take sailing: List<Money>) -> List<Money> {
+  var amounts = sailing
+  for stop in voyage.stops { _ = charge_jobs(edit amounts, voyage.programs, stop.work) }
+  amounts
+}

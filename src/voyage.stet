@@ -1,0 +1,45 @@
+// What was agreed, and what happened.
+import ./distances { Distances }
+import ./money { Cost }
+import ./problems { Problem }
+import ./route { Route }
+
+pub data Voyage {
+  cost_per_mile: Cost,
+  programs: List<Program>,
+  start: Text,
+  stops: List<Stop>,  // the agreed route, which includes the port where it ends
+  distances: Distances,
+  log: List<Entry>,
+}
+
+pub type Share = Int where it >= 0, "can't be negative"
+
+pub data Program {
+  name: Text,
+  share: Share,        // in proportion to the others' shares, whatever they add up to
+  paid: Cost? = none,  // what it paid ahead, if that wasn't the agreed amount
+}
+
+pub data Stop { place: Text, work: List<Job> = [] }
+pub data Job { program: Text, cost: Cost }
+
+// A line of the ship's log.
+pub type Entry =
+  | call(Stop)  // The ship made its next stop.
+
+pub fn Voyage.agreed_route(self) -> Route {
+  Route { here: @start, ahead: @stops.map(stop => stop.place) }
+}
+
+// Returns the position of the program with this name.
+pub fn find_program(programs: [Program], name: Str) -> Size {
+  programs.find_where(program => program.name == name) else fail Problem.unknown_program(name)
+}
+
+pub fn check_programs(programs: [Program]) {
+  if not programs.any(program => program.share > 0) { fail Problem.no_shares }
+  for at, program in programs {
+    if find_program(programs, program.name) != at { fail Problem.repeated_program(program.name) }
+  }
+}
