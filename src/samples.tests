@@ -1,7 +1,7 @@
 // What the tests have in common.
-import ./distances { Distances }
+import ./distances { Distances, Miles }
 import ./money { Cost }
-import ./voyage { Entry, Job, Program, Stop, Voyage }
+import ./voyage { Delay, Entry, Job, Program, Reason, Skip, Stop, Visit, Voyage }
 
 // A, B and C are the other corners of a rectangle of 30 by 40 miles that starts at Port, and X is
 // at its center.
@@ -37,6 +37,20 @@ pub fn circuit_with(take log: List<Entry>) -> Voyage {
 pub fn job(program: Str, cost: Cost) -> List<Job> { [Job { program, cost }] }
 
 pub fn call(place: Str, take work: List<Job> = []) -> Entry { :call(Stop { place, work }) }
+
+pub fn detour(place: Str, take reason: Reason, take work: List<Job> = []) -> Entry {
+  :detour(Visit { place, reason, work })
+}
+
+pub fn early_call(place: Str, take reason: Reason, take work: List<Job> = []) -> Entry {
+  :early_call(Visit { place, reason, work })
+}
+
+pub fn skip(place: Str, take reason: Reason = :weather) -> Entry { :skip(Skip { place, reason }) }
+
+pub fn delay(take reason: Reason, miles: Miles, cost: Cost) -> Entry {
+  :delay(Delay { reason, miles, cost })
+}
 
 // The calls of the agreed route, with their planned work.
 pub const at_a: Entry = call("A", job("tide", 100))

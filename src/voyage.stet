@@ -1,5 +1,5 @@
 // What was agreed, and what happened.
-import ./distances { Distances }
+import ./distances { Distances, Miles }
 import ./money { Cost }
 import ./problems { Problem }
 import ./route { Route }
@@ -26,7 +26,35 @@ pub data Job { program: Text, cost: Cost }
 
 // A line of the ship's log.
 pub type Entry =
-  | call(Stop)  // The ship made its next stop.
+  | call(Stop)         // The ship made its next stop.
+  | detour(Visit)      // It made an extra stop.
+  | early_call(Visit)  // It made a later stop ahead of its turn.
+  | skip(Skip)         // It gave up one of the stops ahead.
+  | delay(Delay)       // It sailed farther than the table says, or it waited.
+
+pub data Visit { place: Text, reason: Reason, work: List<Job> = [] }
+pub data Skip { place: Text, reason: Reason }
+pub data Delay { reason: Reason, miles: Miles = 0, cost: Cost = 0 }
+
+pub type Reason = weather | request(program: Text)
+
+// Returns none if the entry isn't a departure from the plan.
+pub fn Entry.reason(self) -> Reason? {
+  match self {
+    :call(_) => none
+    :detour(visit) | :early_call(visit) => visit.reason
+    :skip(skip) => skip.reason
+    :delay(delay) => delay.reason
+  }
+}
+
+pub fn Entry.work(self) -> [Job] {
+  match self {
+    :call(stop) => stop.work
+    :detour(visit) | :early_call(visit) => visit.work
+    :skip(_) | :delay(_) => []
+  }
+}
 
 pub fn Voyage.agreed_route(self) -> Route {
   Route { here: @start, ahead: @stops.map(stop => stop.place) }
