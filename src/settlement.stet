@@ -1,10 +1,11 @@
 // The library's entry point: turns a voyage into a final bill for each program.
+import json { Json }
 import ./ledger { Departure, charge_jobs, no_charges, replay }
 import ./money { Cost, Money, minus, plus, split, times }
 import ./problems { Problem, Refusal }
 import ./voyage { Voyage, check_programs }
 
-pub data Settlement {
+pub data Settlement is Json {
   cost: Money,     // the ship's cost, which the bills add up to
   planned: Money,  // the cost of sailing the agreed route
   weather: Money,  // what the weather added

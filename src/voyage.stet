@@ -1,10 +1,11 @@
 // What was agreed, and what happened.
+import json { Json }
 import ./distances { Distances, Miles }
 import ./money { Cost }
 import ./problems { Problem }
 import ./route { Route }
 
-pub data Voyage {
+pub data Voyage is Json {
   cost_per_mile: Cost,
   programs: List<Program>,
   start: Text,
@@ -31,6 +32,8 @@ pub type Entry =
   | early_call(Visit)  // It made a later stop ahead of its turn.
   | skip(Skip)         // It gave up one of the stops ahead.
   | delay(Delay)       // It sailed farther than the table says, or it waited.
+
+pub Entry is Json { tag = :member("event") }
 
 pub data Visit { place: Text, reason: Reason, work: List<Job> = [] }
 pub data Skip { place: Text, reason: Reason }
