@@ -1,0 +1,179 @@
+// Compares the library with a slow model, which measures the whole track of the voyage before and
+// after each departure. The distance tables are arbitrary, so they have shortcuts and one-way legs.
+import ./money { Money }
+import ./samples { call, delay, detour, early_call, skip }
+import ./settlement { Settlement, settle }
+import ./voyage { Entry, Job, Program, Reason, Stop, Voyage }
+
+type Place = port | a | b | c | d
+type Member = tide | wave | wind
+type Work = List<(Member, u16)>
+
+// An asker of none stands for the weather, and a u8 picks one of the stops ahead.
+type Step =
+  | call(Work)
+  | detour(Place, asker: Member?, Work)
+  | early_call(u8, asker: Member?, Work)
+  | skip(u8, asker: Member?)
+  | delay(asker: Member?, miles: u8, cents: u16)
+
+data Plan { cents_per_mile: u16, shares: [u8; 3], stops: List<(Place, Work)>, miles: [[u8; 5]; 5] }
+  where shares.any(share => share > 0)
+
+// Amounts are in cents.
+data Model {
+  plan: Plan,
+  behind: List<Place> = [:port],
+  ahead: List<Place>,
+  delays: Int = 0,
+  weather: Int = 0,
+  savings: Int = 0,
+  requested: [Int; 3] = [0; 3],
+  work: [Int; 3] = [0; 3],
+  log: List<Entry> = [],
+}
+
+// What the whole voyage will have cost, apart from work, if nothing else changes.
+fn Model.forecast(self) -> Int {
+  track = @behind + @ahead
+  var miles = 0
+  for at in 1..track.size {
+    if track[at - 1] != track[at] { miles += @plan.miles[Int(track[at - 1])][Int(track[at])] }
+  }
+
+  miles * @plan.cents_per_mile + @delays
+}
+
+fn Model.arrive(edit self, place: Place, work: Work) {
+  @behind.push(place)
+  for (member, cents) in work { @work[Int(member)] += cents }
+}
+
+fn Model.pull_out(edit self, choice: u8) -> Place {
+  place = @ahead[Int(choice) % @ahead.size]
+  @ahead.remove(@ahead.find(place) else panic("it came from this list"))
+}
+
+fn Model.apply(edit self, step: Step) {
+  if @ahead.is_empty() and step is :call(_) | :early_call(_, _, _) | :skip(_, _) { return }
+  before = @forecast()
+  asker: Member? = match step {
+    :call(work) => {
+      place = @pull_out(0)
+      @arrive(place, work)
+      @log.push(call(place.name, jobs(work)))
+      none
+    }
+    :detour(place, by, work) => {
+      @arrive(place, work)
+      @log.push(detour(place.name, reason(by), jobs(work)))
+      by
+    }
+    :early_call(choice, by, work) => {
+      place = @pull_out(choice)
+      @arrive(place, work)
+      @log.push(early_call(place.name, reason(by), jobs(work)))
+      by
+    }
+    :skip(choice, by) => {
+      place = @pull_out(choice)
+      @log.push(skip(place.name, reason(by)))
+      by
+    }
+    :delay(by, miles, cents) => {
+      @delays += Int(miles) * @plan.cents_per_mile + cents
+      @log.push(delay(reason(by), miles, Money.units(cents)))
+      by
+    }
+  }
+
+  extra = @forecast() - before
+  if extra < 0 {
+    @savings -= extra
+  } else if asker is some(member) {
+    @requested[Int(member)] += extra
+  } else {
+    @weather += extra
+  }
+}
+
+// Hands out the spare cents one at a time, each to whoever is then owed the most.
+fn apportion(cents: Int, weights: [Int]) -> List<Int> {
+  if cents == 0 { return [0, 0, 0] }
+  whole = weights.sum()
+  var parts = weights.map(weight => cents * weight / whole)
+  while parts.sum() < cents {
+    owed = List.filled_by(3, at => cents * weights[at] - parts[at] * whole)
+    parts[owed.find_where(one => owed.all(other => one >= other)) else panic("one is largest")] += 1
+  }
+
+  parts
+}
+
+fn jobs(work: Work) -> List<Job> {
+  work.map(((member, cents)) => Job { program: member.name, cost: Money.units(cents) })
+}
+
+fn reason(asker: Member?) -> Reason {
+  if asker is some(member) { :request(member.name) } else { :weather }
+}
+
+fn Model.voyage(self) -> Voyage {
+  Voyage {
+    cost_per_mile: Money.units(@plan.cents_per_mile),
+    programs: Member.all.map(member => Program {
+      name: member.name,
+      share: @plan.shares[Int(member)],
+    }),
+    start: "port",
+    stops: @plan.stops.map(((place, work)) => Stop { place: place.name, work: jobs(work) }),
+    distances: Map.of(
+      Place.all,
+      from => (
+        Text(from.name),
+        Map.of(Place.all, to => (Text(to.name), @plan.miles[Int(from)][Int(to)])),
+      ),
+    ),
+    log: @log,
+  }
+}
+
+fn Model.expect_bills(self, settled: Settlement, planned: Int) {
+  shares = @plan.shares.map(share => Int(share))
+  left = @forecast() - @requested.sum()
+  shared = apportion(max(left, 0), shares)
+  refunds = apportion(max(-left, 0), @requested)
+  planned_work = @plan.stops.flat_map(stop => stop.1)
+
+  for at, bill in settled.bills {
+    own_work = planned_work.filter(job => Int(job.0) == at).sum(job => Int(job.1))
+    agreed = apportion(planned, shares)[at] + own_work
+    total = shared[at] + @requested[at] - refunds[at] + @work[at]
+    expect (bill.shared.units, bill.refund.units) == (shared[at], refunds[at])
+    expect (bill.requested.units, bill.work.units) == (@requested[at], @work[at])
+    expect (bill.total.units, bill.agreed.units, bill.paid.units) == (total, agreed, agreed)
+    expect (bill.due.units, bill.credit.units) == (max(total - agreed, 0), max(agreed - total, 0))
+  }
+}
+
+test "any voyage is settled as the model settles it" (
+  plan: Plan,
+  steps: List<Step>,
+  turns_back: Bool,
+) {
+  var model = Model { plan, ahead: plan.stops.map(stop => stop.0) }
+  planned = model.forecast()
+  for step in steps { model.apply(step) }
+  while not model.ahead.is_empty() {
+    model.apply(if turns_back { :skip(0, none) } else { :call([]) })
+  }
+
+  settled = settle(model.voyage())
+  expect settled.cost.units == model.forecast() + model.work.sum()
+  expect settled.planned.units == planned
+  expect (settled.weather.units, settled.savings.units) == (model.weather, model.savings)
+  expect settled.departures.size == model.log.count(entry => entry is not :call(_))
+  expect settled.departures.sum(departure => departure.amount.units) == model.forecast() - planned
+  expect settled.bills.map(bill => bill.program) == ["tide", "wave", "wind"]
+  model.expect_bills(settled, planned)
+}
