@@ -6,13 +6,25 @@ pub type Miles = Int where it >= 0, "can't be negative"
 // The miles from each place to others. A distance that's only given one way serves for both.
 pub type Distances = Map<Text, Map<Text, Miles>>
 
-pub fn between(distances: Distances, from: Str, to: Str) -> Miles {
-  look_up(distances, from, to) else fail Problem.no_distance(from, to)
+// The distance that claims go by. A voyage that needs a missing one is refused.
+pub spec fn leg(distances: Distances, from: Str, to: Str) -> Int {
+  opaque
+
+  claim result >= 0
+
+  if from == to { return 0 }
+  if distances.get(from) is some(row) and row.get(to) is some(miles) { return miles }
+  if distances.get(to) is some(row) and row.get(from) is some(miles) { return miles }
+  0
 }
 
-pub fn look_up(distances: Distances, from: Str, to: Str) -> Miles? {
+pub fn between(distances: Distances, from: Str, to: Str) -> Miles {
+  claim if succeeds { result == leg(distances, from, to) }
+
   if from == to { return 0 }
-  listed(distances, from, to) else listed(distances, to, from)
+  listed(distances, from, to)
+    else listed(distances, to, from)
+    else fail Problem.no_distance(from, to)
 }
 
 fn listed(distances: Distances, from: Str, to: Str) -> Miles? {

@@ -1,5 +1,5 @@
 // The route as it stands: where the ship is, and the stops that it still has to make.
-import ./distances { Distances, Miles, between }
+import ./distances { Distances, Miles, between, leg }
 import ./problems { Problem }
 
 pub data Route { here: Text, ahead: List<Text> }
@@ -10,9 +10,34 @@ pub data Move {
   added: Int,  // how many miles longer it made the whole voyage, or if negative, shorter
 }
 
+// The miles from `here` through each of the stops in turn.
+pub spec fn miles_through(distances: Distances, here: Str, stops: [Text]) -> Int {
+  claim result >= 0
+
+  next = stops.first() else return 0
+  leg(distances, here, next) + miles_through(distances, next, stops[1..])
+}
+
+pub spec fn without_stop(stops: [Text], place: Str) -> [Text] {
+  if stops.find_where(stop => stop == place) is some(at) { stops.without(at) } else { stops }
+}
+
+// Whether `move.added` is the difference between the whole voyage's miles after it and before it.
+pub spec fn is_measured(move: Move, distances: Distances, before: Route, after: Route) -> Bool {
+  move.added
+    == move.sailed
+      + miles_through(distances, after.here, after.ahead)
+      - miles_through(distances, before.here, before.ahead)
+}
+
 pub fn Route.length(self, distances: Distances) -> Miles {
+  claim if succeeds { result == miles_through(distances, @here, @ahead) }
+
   var miles: Miles = 0
   for at, stop in @ahead {
+    invariant miles + miles_through(distances, @place_before(at), @ahead[at..])
+      == miles_through(distances, @here, @ahead)
+
     miles =
       miles.checked_add(between(distances, @place_before(at), stop)) else fail Problem.too_large
   }
@@ -22,6 +47,14 @@ pub fn Route.length(self, distances: Distances) -> Miles {
 
 // Sails to the next stop, which has to be `place`.
 pub fn Route.call(edit self, distances: Distances, place: Str) -> Move {
+  claim if succeeds {
+    @here == place
+      and @ahead == without_stop(old @ahead, place)
+      and result.sailed == leg(distances, old @here, place)
+      and result.added == 0
+      and is_measured(result, distances, old self, self)
+  }
+
   if @find(place) != 0 { fail Problem.not_next(place, @ahead[0]) }
   sailed = between(distances, @here, place)
   @here = @ahead.remove(0)
@@ -30,6 +63,13 @@ pub fn Route.call(edit self, distances: Distances, place: Str) -> Move {
 
 // Sails to `place`, and leaves all of the stops ahead.
 pub fn Route.detour(edit self, distances: Distances, place: Str) -> Move {
+  claim if succeeds {
+    @here == place
+      and @ahead == old @ahead
+      and result.sailed == leg(distances, old @here, place)
+      and is_measured(result, distances, old self, self)
+  }
+
   sailed = between(distances, @here, place)
   added = extra_miles(distances, @here, place, @ahead.first())
   @here = place
@@ -38,14 +78,29 @@ pub fn Route.detour(edit self, distances: Distances, place: Str) -> Move {
 
 // Drops the next stop at `place`.
 pub fn Route.skip(edit self, distances: Distances, place: Str) -> Move {
+  claim if succeeds {
+    @here == old @here
+      and @ahead == without_stop(old @ahead, place)
+      and result.sailed == 0
+      and is_measured(result, distances, old self, self)
+  }
+
   at = @find(place)
   saved = extra_miles(distances, @place_before(at), place, @ahead.get(at + 1))
+  proof removing_a_stop(distances, @here, @ahead, at)
   _ = @ahead.remove(at)
   Move { sailed: 0, added: -saved }
 }
 
 // Makes the next stop at `place` now, before any that were to come first.
 pub fn Route.call_early(edit self, distances: Distances, place: Str) -> Move {
+  claim if succeeds {
+    @here == place
+      and @ahead == without_stop(old @ahead, place)
+      and result.sailed == leg(distances, old @here, place)
+      and is_measured(result, distances, old self, self)
+  }
+
   if @find(place) == 0 { return @call(distances, place) }
   dropped = @skip(distances, place)
   visit = @detour(distances, place)
@@ -69,4 +124,24 @@ fn extra_miles(distances: Distances, from: Str, via: Str, to: Str?) -> Int {
   next = to else return outward
   onward = between(distances, via, next)
   (outward - between(distances, from, next)).checked_add(onward) else fail Problem.too_large
+}
+
+// Removing a stop changes only the legs on either side of it.
+proof fn removing_a_stop(distances: Distances, here: Str, stops: [Text], at: Int) {
+  require 0 <= at < stops.size
+
+  claim miles_through(distances, here, stops) - miles_through(distances, here, stops.without(at))
+    == miles_by_way_of(distances, if at == 0 { here } else { stops[at - 1] }, stops[at..])
+
+  if at > 0 {
+    removing_a_stop(distances, stops[0], stops[1..], at - 1)
+    prove stops.without(at)[1..] == stops[1..].without(at - 1)
+  }
+}
+
+// What it adds to go from `from` to the second of these stops by way of the first.
+spec fn miles_by_way_of(distances: Distances, from: Str, stops: [Text]) -> Int {
+  via = stops.first() else return 0
+  to = stops.get(1) else return leg(distances, from, via)
+  leg(distances, from, via) + leg(distances, via, to) - leg(distances, from, to)
 }
