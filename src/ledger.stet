@@ -1,9 +1,10 @@
 // Follows the log, and keeps track of what it cost and who is to pay.
 import ./distances { Distances }
-import ./money { Money, minus, plus, times }
+import ./money { Money, cents, minus, plus, times }
 import ./problems { Problem, Refusal }
 import ./route { Move, Route }
-import ./voyage { Entry, Job, Program, Reason, Voyage, find_program }
+import ./rules
+import ./voyage { Entry, Job, Program, Reason, Voyage, find_program, has_distinct_names }
 
 // A list of amounts has one for each program, in the voyage's order.
 pub data Ledger {
@@ -26,31 +27,82 @@ pub data Departure {
 
 pub type Outcome = charged(program: Text) | weather_loss | saving
 
+// Whether the ledger holds what the rules make of this much of the log.
+pub spec fn Ledger.follows(self, voyage: Voyage, log: [Entry]) -> Bool {
+  programs = voyage.programs
+  @route.here == rules.place_after(voyage, log)
+    and @route.ahead == rules.stops_after(voyage, log)
+    and @cost.units == rules.ship_cost(voyage, log)
+    and @weather.units == rules.lost_to_weather(voyage, log)
+    and @savings.units == rules.saved(voyage, log)
+    and @requested.size == programs.size
+    and @work.size == programs.size
+    and every i in 0..programs.size {
+      @requested[i].units == rules.requested_by(voyage, log, programs[i].name)
+        and @work[i].units == rules.cost_to(programs[i].name, rules.work_done(log))
+    }
+}
+
+// Whether every cent of the voyage, both sailed and still ahead, is assigned to someone.
+pub spec fn Ledger.balances(self, voyage: Voyage, log: [Entry]) -> Bool {
+  cents(@work) == rules.cost_of(rules.work_done(log))
+    and rules.cost_behind(voyage, log) + rules.cost_ahead(voyage, log)
+      == rules.cost_ahead(voyage, []) + @weather.units - @savings.units + cents(@requested)
+}
+
 pub fn replay(voyage: Voyage) -> Ledger {
+  proved require has_distinct_names(voyage.programs)
+
+  claim if succeeds {
+    result.follows(voyage, voyage.log)
+      and result.balances(voyage, voyage.log)
+      and result.route.ahead.is_empty()
+  }
+
   var ledger = Ledger {
     route: voyage.agreed_route(),
     requested: no_charges(voyage.programs),
     work: no_charges(voyage.programs),
   }
 
-  for at, entry in voyage.log {
-    ledger.post(voyage, entry, at + 1) catch problem { fail Refusal { problem, entry: at + 1 } }
+  for at in 0..voyage.log.size {
+    invariant ledger.follows(voyage, voyage.log[..at]) and ledger.balances(voyage, voyage.log[..at])
+
+    ledger.post(voyage, at) catch problem { fail Refusal { problem, entry: at + 1 } }
   }
 
   if ledger.route.ahead.first() is some(next) { fail Problem.unfinished(next) }
   ledger
 }
 
-fn Ledger.post(edit self, voyage: Voyage, entry: Entry, number: Int) {
+// Adds the log entry at this position.
+fn Ledger.post(edit self, voyage: Voyage, at: Size) {
+  proved require at < voyage.log.size and has_distinct_names(voyage.programs)
+  proved require @follows(voyage, voyage.log[..at]) and @balances(voyage, voyage.log[..at])
+
+  claim if succeeds { @follows(voyage, voyage.log[..at + 1]) }
+  claim if succeeds { @balances(voyage, voyage.log[..at + 1]) }
+
+  entry = voyage.log[at]
+  spec before = voyage.log[..at]
+  spec after = voyage.log[..at + 1]
+  prove after[..after.size - 1] == before and after.last() == entry
   move = follow(edit @route, voyage.distances, entry)
+  prove @route.here == rules.place_after(voyage, after)
+  prove @route.ahead == rules.stops_after(voyage, after)
   waiting = if entry is :delay(delay) { delay.cost } else { 0 }
+  prove rules.cost_behind(voyage, after)
+    == rules.cost_behind(voyage, before) + voyage.cost_per_mile.units * move.sailed + waiting.units
+  prove rules.added_by_last(voyage, after)
+    == voyage.cost_per_mile.units * move.added + waiting.units
+  prove rules.work_done(after) == rules.work_done(before) + entry.work()
   work = charge_jobs(edit @work, voyage.programs, entry.work())
   @cost = plus(@cost, plus(times(voyage.cost_per_mile, move.sailed), plus(waiting, work)))
 
   reason = entry.reason() else return
   amount = plus(times(voyage.cost_per_mile, move.added), waiting)
   outcome = @assign(voyage.programs, reason, amount)
-  @departures.push(Departure { entry: number, miles: move.added, amount, outcome })
+  @departures.push(Departure { entry: at + 1, miles: move.added, amount, outcome })
 }
 
 fn follow(edit route: Route, distances: Distances, entry: Entry) -> Move {
@@ -83,8 +135,28 @@ pub fn no_charges(programs: [Program]) -> List<Money> { List.filled(programs.siz
 
 // Charges each job to its program, and returns what they cost together.
 pub fn charge_jobs(edit charges: List<Money>, programs: [Program], jobs: [Job]) -> Money {
+  proved require charges.size == programs.size and has_distinct_names(programs)
+
+  claim charges.size == programs.size
+  claim if succeeds {
+    result.units == rules.cost_of(jobs) and cents(charges) == cents(old charges) + result.units
+  }
+
+  claim if succeeds {
+    every i in 0..programs.size {
+      charges[i].units == (old charges)[i].units + rules.cost_to(programs[i].name, jobs)
+    }
+  }
+
   var total: Money = 0
-  for job in jobs {
+  for at, job in jobs {
+    invariant charges.size == programs.size
+    invariant total.units == rules.cost_of(jobs[..at])
+      and cents(charges) == cents(old charges) + total.units
+    invariant every i in 0..programs.size {
+      charges[i].units == (old charges)[i].units + rules.cost_to(programs[i].name, jobs[..at])
+    }
+
     payer = find_program(programs, job.program)
     charges[payer] = plus(charges[payer], job.cost)
     total = plus(total, job.cost)

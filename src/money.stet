@@ -19,7 +19,7 @@ pub fn split(amount: Cost, weights: [Int]) -> List<Money> {
   proved require weights.sum() > 0
 
   claim result.size == weights.size
-  claim result.sum(part => part.units) == amount.units
+  claim cents(result) == amount.units
   claim every part in result { part >= 0 }
   claim every i in 0..weights.size {
     is_within_a_cent(result[i].units, amount.units, weights[i], weights.sum())
@@ -27,6 +27,8 @@ pub fn split(amount: Cost, weights: [Int]) -> List<Money> {
 
   amount.split_by_weights(weights) else never
 }
+
+pub spec fn cents(amounts: [Money]) -> Int { amounts.sum(amount => amount.units) }
 
 // Whether `part` is less than one cent away from `amount * weight / whole`.
 pub spec fn is_within_a_cent(part: Int, amount: Int, weight: Int, whole: Int) -> Bool {

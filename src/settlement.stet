@@ -1,9 +1,10 @@
 // The library's entry point: turns a voyage into a final bill for each program.
 import json { Json }
 import ./ledger { Departure, charge_jobs, no_charges, replay }
-import ./money { Cost, Money, minus, plus, split, times }
+import ./money { Cost, Money, cents, is_within_a_cent, minus, plus, split, times }
 import ./problems { Problem, Refusal }
-import ./voyage { Voyage, check_programs }
+import ./rules
+import ./voyage { Voyage, check_programs, has_distinct_names }
 
 pub data Settlement is Json {
   cost: Money,     // the ship's cost, which the bills add up to
@@ -30,6 +31,61 @@ pub data Bill {
 }
 
 pub fn settle(voyage: Voyage) -> Settlement fails Refusal {
+  spec log = voyage.log
+  spec programs = voyage.programs
+
+  // Each program gets one bill, and the bills add up to the ship's cost.
+  claim if succeeds {
+    result.bills.size == programs.size
+      and every i, bill in result.bills { bill.program == programs[i].name }
+  }
+
+  claim if succeeds {
+    result.cost.units == rules.ship_cost(voyage, log)
+      and result.bills.sum(bill => bill.total.units) == result.cost.units
+  }
+
+  // A bill has the program's share, its own requests and the work done for it, and nothing else.
+  claim if succeeds {
+    every i, bill in result.bills {
+      is_within_a_cent(
+        bill.shared.units,
+        result.shared.units,
+        programs[i].share,
+        programs.sum(program => program.share),
+      )
+        and bill.requested.units == rules.requested_by(voyage, log, bill.program)
+        and bill.work.units == rules.cost_to(bill.program, rules.work_done(log))
+        and bill.total == bill.shared + bill.requested - bill.refund + bill.work
+    }
+  }
+
+  // Weather and savings are shared, and there's only a refund if there's nothing left to share.
+  claim if succeeds {
+    result.planned.units == rules.cost_ahead(voyage, [])
+      and result.weather.units == rules.lost_to_weather(voyage, log)
+      and result.savings.units == rules.saved(voyage, log)
+      and result.shared == max(result.planned + result.weather - result.savings, 0)
+      and result.refund == max(result.savings - result.planned - result.weather, 0)
+      and result.bills.sum(bill => bill.refund.units) == result.refund.units
+  }
+
+  // Nobody makes money from the voyage, or gets back more than it was charged.
+  claim if succeeds {
+    every bill in result.bills {
+      0 <= bill.work <= bill.total and 0 <= bill.refund <= bill.requested
+    }
+  }
+
+  // What was paid beyond the bill is credit.
+  claim if succeeds {
+    every i, bill in result.bills {
+      bill.paid == (programs[i].paid else bill.agreed)
+        and bill.paid + bill.due - bill.credit == bill.total
+        and min(bill.due, bill.credit) == 0
+    }
+  }
+
   work_out(voyage) catch Problem(problem) { fail Refusal { problem } }
 }
 
@@ -49,6 +105,14 @@ fn work_out(voyage: Voyage) -> Settlement {
 
   var bills = List<Bill>()
   for at, program in voyage.programs {
+    invariant bills.size == at
+    invariant bills.sum(bill => bill.refund.units) == cents(refunds[..at])
+    invariant bills.sum(bill => bill.total.units)
+      == cents(shared_parts[..at])
+        + cents(ledger.requested[..at])
+        - cents(refunds[..at])
+        + cents(ledger.work[..at])
+
     total = plus(plus(shared_parts[at], minus(ledger.requested[at], refunds[at])), ledger.work[at])
     paid = program.paid else agreed[at]
     bills.push(Bill {
@@ -78,12 +142,20 @@ fn work_out(voyage: Voyage) -> Settlement {
 }
 
 fn split_refund(refund: Cost, requested: [Money]) -> List<Money> {
+  proved require every charge in requested { charge >= 0 }
+  proved require refund.units <= cents(requested)
+
+  claim result.size == requested.size and cents(result) == refund.units
+  claim every i in 0..requested.size { 0 <= result[i] <= requested[i] }
+
   if refund == 0 { return List.filled(requested.size, Money(0)) }
   split(refund, requested.map(charge => charge.units))
 }
 
 // Adds each program's planned work to its part of the planned sailing.
 fn agreed_amounts(voyage: Voyage, take sailing: List<Money>) -> List<Money> {
+  proved require sailing.size == voyage.programs.size and has_distinct_names(voyage.programs)
+
   var amounts = sailing
   for stop in voyage.stops { _ = charge_jobs(edit amounts, voyage.programs, stop.work) }
   amounts

@@ -68,9 +68,19 @@ pub fn find_program(programs: [Program], name: Str) -> Size {
   programs.find_where(program => program.name == name) else fail Problem.unknown_program(name)
 }
 
+pub spec fn has_distinct_names(programs: [Program]) -> Bool {
+  every i in 0..programs.size {
+    every j in 0..i { programs[i].name != programs[j].name }
+  }
+}
+
 pub fn check_programs(programs: [Program]) {
+  claim succeeds == (has_distinct_names(programs) and programs.any(program => program.share > 0))
+
   if not programs.any(program => program.share > 0) { fail Problem.no_shares }
   for at, program in programs {
+    invariant has_distinct_names(programs[..at])
+
     if find_program(programs, program.name) != at { fail Problem.repeated_program(program.name) }
   }
 }

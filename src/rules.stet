@@ -1,0 +1,109 @@
+// The billing rules, as the claims state them. They're worked out from the voyage alone, and use
+// none of the code that they judge. Amounts are in cents, and `log` is the voyage's log so far.
+import ./distances { leg }
+import ./route { miles_through, without_stop }
+import ./voyage { Entry, Job, Reason, Voyage }
+
+// Where the ship is.
+pub spec fn place_after(voyage: Voyage, log: [Entry]) -> Str {
+  entry = log.last() else return voyage.start
+  match entry {
+    :call(stop) => stop.place
+    :detour(visit) | :early_call(visit) => visit.place
+    :skip(_) | :delay(_) => place_after(voyage, all_but_last(log))
+  }
+}
+
+// The stops that it still has to make.
+pub spec fn stops_after(voyage: Voyage, log: [Entry]) -> [Text] {
+  entry = log.last() else return voyage.stops.map(stop => stop.place)
+  stops = stops_after(voyage, all_but_last(log))
+  match entry {
+    :call(stop) => without_stop(stops, stop.place)
+    :early_call(visit) => without_stop(stops, visit.place)
+    :skip(skip) => without_stop(stops, skip.place)
+    :detour(_) | :delay(_) => stops
+  }
+}
+
+// The cost of sailing the rest of the route as it stands.
+pub spec fn cost_ahead(voyage: Voyage, log: [Entry]) -> Int {
+  voyage.cost_per_mile.units
+    * miles_through(voyage.distances, place_after(voyage, log), stops_after(voyage, log))
+}
+
+// The cost of the miles sailed and the delays.
+pub spec fn cost_behind(voyage: Voyage, log: [Entry]) -> Int {
+  claim result >= 0
+
+  entry = log.last() else return 0
+  here = place_after(voyage, all_but_last(log))
+  price = voyage.cost_per_mile.units
+  cost_behind(voyage, all_but_last(log)) + match entry {
+    :call(stop) => price * leg(voyage.distances, here, stop.place)
+    :detour(visit) | :early_call(visit) => price * leg(voyage.distances, here, visit.place)
+    :skip(_) => 0
+    :delay(delay) => price * delay.miles + delay.cost.units
+  }
+}
+
+// What the last entry added to the cost of the whole voyage, as the route stood just before it.
+pub spec fn added_by_last(voyage: Voyage, log: [Entry]) -> Int {
+  before = all_but_last(log)
+  cost_behind(voyage, log)
+    + cost_ahead(voyage, log)
+    - (cost_behind(voyage, before) + cost_ahead(voyage, before))
+}
+
+pub spec fn reason_for(entry: Entry) -> Reason? {
+  match entry {
+    :call(_) => none
+    :detour(visit) | :early_call(visit) => visit.reason
+    :skip(skip) => skip.reason
+    :delay(delay) => delay.reason
+  }
+}
+
+pub spec fn requested_by(voyage: Voyage, log: [Entry], program: Str) -> Int {
+  claim result >= 0
+
+  entry = log.last() else return 0
+  is_its_request = reason_for(entry) is some(:request(asker)) and asker == program
+  requested_by(voyage, all_but_last(log), program)
+    + if is_its_request { max(added_by_last(voyage, log), 0) } else { 0 }
+}
+
+pub spec fn lost_to_weather(voyage: Voyage, log: [Entry]) -> Int {
+  entry = log.last() else return 0
+  lost_to_weather(voyage, all_but_last(log))
+    + if reason_for(entry) is some(:weather) { max(added_by_last(voyage, log), 0) } else { 0 }
+}
+
+pub spec fn saved(voyage: Voyage, log: [Entry]) -> Int {
+  if log.is_empty() { return 0 }
+  saved(voyage, all_but_last(log)) + max(-added_by_last(voyage, log), 0)
+}
+
+// The work that was logged where the ship stopped. The plan's work has no part in it.
+pub spec fn work_done(log: [Entry]) -> [Job] {
+  entry = log.last() else return []
+  match entry {
+    :call(stop) => work_done(all_but_last(log)) + stop.work
+    :detour(visit) | :early_call(visit) => work_done(all_but_last(log)) + visit.work
+    :skip(_) | :delay(_) => work_done(all_but_last(log))
+  }
+}
+
+pub spec fn cost_of(jobs: [Job]) -> Int { jobs.sum(job => job.cost.units) }
+
+pub spec fn cost_to(program: Str, jobs: [Job]) -> Int {
+  claim result >= 0
+
+  jobs.sum(job => if job.program == program { job.cost.units } else { 0 })
+}
+
+pub spec fn ship_cost(voyage: Voyage, log: [Entry]) -> Int {
+  cost_behind(voyage, log) + cost_of(work_done(log))
+}
+
+spec fn all_but_last(log: [Entry]) -> [Entry] { log[..max(log.size - 1, 0)] }
