@@ -30,7 +30,8 @@ pub type Outcome = charged(program: Text) | weather_loss | saving
 // Whether the ledger holds what the rules make of this much of the log.
 pub spec fn Ledger.follows(self, voyage: Voyage, log: [Entry]) -> Bool {
   programs = voyage.programs
-  @route.here == rules.place_after(voyage, log)
+  rules.keeps_to_route(voyage, log)
+    and @route.here == rules.place_after(voyage, log)
     and @route.ahead == rules.stops_after(voyage, log)
     and @cost.units == rules.ship_cost(voyage, log)
     and @weather.units == rules.lost_to_weather(voyage, log)

@@ -51,6 +51,7 @@ pub fn Route.call(edit self, distances: Distances, place: Str) -> Move {
     @here == place
       and @ahead == without_stop(old @ahead, place)
       and result.sailed == leg(distances, old @here, place)
+      and (old @ahead).first() == place
       and result.added == 0
       and is_measured(result, distances, old self, self)
   }

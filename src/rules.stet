@@ -2,7 +2,7 @@
 // none of the code that they judge. Amounts are in cents, and `log` is the voyage's log so far.
 import ./distances { leg }
 import ./route { miles_through, without_stop }
-import ./voyage { Entry, Job, Reason, Voyage }
+import ./voyage { Entry, Job, Reason, Stop, Voyage }
 
 // Where the ship is.
 pub spec fn place_after(voyage: Voyage, log: [Entry]) -> Str {
@@ -24,6 +24,14 @@ pub spec fn stops_after(voyage: Voyage, log: [Entry]) -> [Text] {
     :skip(skip) => without_stop(stops, skip.place)
     :detour(_) | :delay(_) => stops
   }
+}
+
+// Whether each call was at the next stop, so that none was at a stop that had been skipped.
+pub spec fn keeps_to_route(voyage: Voyage, log: [Entry]) -> Bool {
+  entry = log.last() else return true
+  before = all_but_last(log)
+  keeps_to_route(voyage, before)
+    and if entry is :call(stop) { stops_after(voyage, before).first() == stop.place }
 }
 
 // The cost of sailing the rest of the route as it stands.
@@ -92,6 +100,11 @@ pub spec fn work_done(log: [Entry]) -> [Job] {
     :detour(visit) | :early_call(visit) => work_done(all_but_last(log)) + visit.work
     :skip(_) | :delay(_) => work_done(all_but_last(log))
   }
+}
+
+pub spec fn work_planned(stops: [Stop]) -> [Job] {
+  stop = stops.last() else return []
+  work_planned(stops[..stops.size - 1]) + stop.work
 }
 
 pub spec fn cost_of(jobs: [Job]) -> Int { jobs.sum(job => job.cost.units) }

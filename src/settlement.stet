@@ -1,10 +1,10 @@
 // The library's entry point: turns a voyage into a final bill for each program.
 import json { Json }
-import ./ledger { Departure, charge_jobs, no_charges, replay }
+import ./ledger { Departure, Ledger, charge_jobs, no_charges, replay }
 import ./money { Cost, Money, cents, is_within_a_cent, minus, plus, split, times }
 import ./problems { Problem, Refusal }
 import ./rules
-import ./voyage { Voyage, check_programs, has_distinct_names }
+import ./voyage { Program, Voyage, check_programs, has_distinct_names }
 
 pub data Settlement is Json {
   cost: Money,     // the ship's cost, which the bills add up to
@@ -33,6 +33,13 @@ pub data Bill {
 pub fn settle(voyage: Voyage) -> Settlement fails Refusal {
   spec log = voyage.log
   spec programs = voyage.programs
+
+  claim never panics
+
+  // Every stop was either made or skipped, and the ship never called at one that it had skipped.
+  claim if succeeds {
+    rules.keeps_to_route(voyage, log) and rules.stops_after(voyage, log).is_empty()
+  }
 
   // Each program gets one bill, and the bills add up to the ship's cost.
   claim if succeeds {
@@ -77,6 +84,19 @@ pub fn settle(voyage: Voyage) -> Settlement fails Refusal {
     }
   }
 
+  // The agreed amount is the program's share of the planned sailing, and its own planned work.
+  claim if succeeds {
+    every i, bill in result.bills {
+      sailing = bill.agreed.units - rules.cost_to(bill.program, rules.work_planned(voyage.stops))
+      is_within_a_cent(
+        sailing,
+        result.planned.units,
+        programs[i].share,
+        programs.sum(program => program.share),
+      )
+    }
+  }
+
   // What was paid beyond the bill is credit.
   claim if succeeds {
     every i, bill in result.bills {
@@ -100,34 +120,16 @@ fn work_out(voyage: Voyage) -> Settlement {
   balance = plus(minus(planned, ledger.savings), ledger.weather)
   shared = max(balance, 0)
   refund = minus(shared, balance)
-  shared_parts = split(shared, shares)
-  refunds = split_refund(refund, ledger.requested)
 
-  var bills = List<Bill>()
-  for at, program in voyage.programs {
-    invariant bills.size == at
-    invariant bills.sum(bill => bill.refund.units) == cents(refunds[..at])
-    invariant bills.sum(bill => bill.total.units)
-      == cents(shared_parts[..at])
-        + cents(ledger.requested[..at])
-        - cents(refunds[..at])
-        + cents(ledger.work[..at])
-
-    total = plus(plus(shared_parts[at], minus(ledger.requested[at], refunds[at])), ledger.work[at])
-    paid = program.paid else agreed[at]
-    bills.push(Bill {
-      program: program.name,
-      shared: shared_parts[at],
-      requested: ledger.requested[at],
-      refund: refunds[at],
-      work: ledger.work[at],
-      total,
-      agreed: agreed[at],
-      paid,
-      due: max(minus(total, paid), 0),
-      credit: max(minus(paid, total), 0),
-    })
-  }
+  prove voyage.log[..voyage.log.size] == voyage.log and rules.cost_ahead(voyage, voyage.log) == 0
+  prove ledger.cost.units == balance.units + cents(ledger.requested) + cents(ledger.work)
+  bills = write_bills(
+    voyage.programs,
+    ledger,
+    split(shared, shares),
+    split_refund(refund, ledger.requested),
+    agreed,
+  )
 
   Settlement {
     cost: ledger.cost,
@@ -139,6 +141,65 @@ fn work_out(voyage: Voyage) -> Settlement {
     departures: ledger.departures,
     bills,
   }
+}
+
+// Each list has one amount for each program.
+fn write_bills(
+  programs: [Program],
+  ledger: Ledger,
+  shared: [Money],
+  refunds: [Money],
+  agreed: [Money],
+) -> List<Bill> {
+  proved require programs.size == shared.size == refunds.size == agreed.size
+  proved require programs.size == ledger.requested.size == ledger.work.size
+
+  claim if succeeds {
+    result.size == programs.size
+      and result.sum(bill => bill.refund.units) == cents(refunds)
+      and result.sum(bill => bill.total.units)
+        == cents(shared) + cents(ledger.requested) - cents(refunds) + cents(ledger.work)
+  }
+
+  claim if succeeds {
+    every i, bill in result {
+      bill.program == programs[i].name
+        and (bill.shared, bill.refund, bill.agreed) == (shared[i], refunds[i], agreed[i])
+        and (bill.requested, bill.work) == (ledger.requested[i], ledger.work[i])
+        and bill.total == bill.shared + bill.requested - bill.refund + bill.work
+        and bill.paid == (programs[i].paid else bill.agreed)
+        and bill.paid + bill.due - bill.credit == bill.total
+        and min(bill.due, bill.credit) == 0
+    }
+  }
+
+  var bills = List<Bill>()
+  for at, program in programs {
+    invariant bills.size == at
+    invariant bills.sum(bill => bill.refund.units) == cents(refunds[..at])
+    invariant bills.sum(bill => bill.total.units)
+      == cents(shared[..at])
+        + cents(ledger.requested[..at])
+        - cents(refunds[..at])
+        + cents(ledger.work[..at])
+
+    total = plus(plus(shared[at], minus(ledger.requested[at], refunds[at])), ledger.work[at])
+    paid = program.paid else agreed[at]
+    bills.push(Bill {
+      program: program.name,
+      shared: shared[at],
+      requested: ledger.requested[at],
+      refund: refunds[at],
+      work: ledger.work[at],
+      total,
+      agreed: agreed[at],
+      paid,
+      due: max(minus(total, paid), 0),
+      credit: max(minus(paid, total), 0),
+    })
+  }
+
+  bills
 }
 
 fn split_refund(refund: Cost, requested: [Money]) -> List<Money> {
@@ -156,7 +217,23 @@ fn split_refund(refund: Cost, requested: [Money]) -> List<Money> {
 fn agreed_amounts(voyage: Voyage, take sailing: List<Money>) -> List<Money> {
   proved require sailing.size == voyage.programs.size and has_distinct_names(voyage.programs)
 
+  claim if succeeds {
+    result.size == voyage.programs.size and every i, program in voyage.programs {
+      result[i].units
+        == (old sailing)[i].units + rules.cost_to(program.name, rules.work_planned(voyage.stops))
+    }
+  }
+
   var amounts = sailing
-  for stop in voyage.stops { _ = charge_jobs(edit amounts, voyage.programs, stop.work) }
+  for at, stop in voyage.stops {
+    invariant amounts.size == voyage.programs.size and every i, program in voyage.programs {
+      amounts[i].units
+        == (old sailing)[i].units
+          + rules.cost_to(program.name, rules.work_planned(voyage.stops[..at]))
+    }
+
+    _ = charge_jobs(edit amounts, voyage.programs, stop.work)
+  }
+
   amounts
 }
