@@ -67,6 +67,7 @@ pub fn replay(voyage: Voyage) -> Ledger {
   }
 
   for at in 0..voyage.log.size {
+    // The rules hold after every entry, and not just at the end of the voyage.
     invariant ledger.follows(voyage, voyage.log[..at]) and ledger.balances(voyage, voyage.log[..at])
 
     ledger.post(voyage, at) catch problem { fail Refusal { problem, entry: at + 1 } }
@@ -87,7 +88,6 @@ fn Ledger.post(edit self, voyage: Voyage, at: Size) {
   entry = voyage.log[at]
   spec before = voyage.log[..at]
   spec after = voyage.log[..at + 1]
-  prove after[..after.size - 1] == before and after.last() == entry
   move = follow(edit @route, voyage.distances, entry)
   prove @route.here == rules.place_after(voyage, after)
   prove @route.ahead == rules.stops_after(voyage, after)
@@ -96,7 +96,6 @@ fn Ledger.post(edit self, voyage: Voyage, at: Size) {
     == rules.cost_behind(voyage, before) + voyage.cost_per_mile.units * move.sailed + waiting.units
   prove rules.added_by_last(voyage, after)
     == voyage.cost_per_mile.units * move.added + waiting.units
-  prove rules.work_done(after) == rules.work_done(before) + entry.work()
   work = charge_jobs(edit @work, voyage.programs, entry.work())
   @cost = plus(@cost, plus(times(voyage.cost_per_mile, move.sailed), plus(waiting, work)))
 
@@ -151,9 +150,6 @@ pub fn charge_jobs(edit charges: List<Money>, programs: [Program], jobs: [Job]) 
 
   var total: Money = 0
   for at, job in jobs {
-    invariant charges.size == programs.size
-    invariant total.units == rules.cost_of(jobs[..at])
-      and cents(charges) == cents(old charges) + total.units
     invariant every i in 0..programs.size {
       charges[i].units == (old charges)[i].units + rules.cost_to(programs[i].name, jobs[..at])
     }

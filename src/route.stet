@@ -134,10 +134,7 @@ proof fn removing_a_stop(distances: Distances, here: Str, stops: [Text], at: Int
   claim miles_through(distances, here, stops) - miles_through(distances, here, stops.without(at))
     == miles_by_way_of(distances, if at == 0 { here } else { stops[at - 1] }, stops[at..])
 
-  if at > 0 {
-    removing_a_stop(distances, stops[0], stops[1..], at - 1)
-    prove stops.without(at)[1..] == stops[1..].without(at - 1)
-  }
+  if at > 0 { removing_a_stop(distances, stops[0], stops[1..], at - 1) }
 }
 
 // What it adds to go from `from` to the second of these stops by way of the first.

@@ -121,6 +121,7 @@ fn work_out(voyage: Voyage) -> Settlement {
   shared = max(balance, 0)
   refund = minus(shared, balance)
 
+  // No sailing is left, so everything that the ledger assigned has really been spent.
   prove voyage.log[..voyage.log.size] == voyage.log and rules.cost_ahead(voyage, voyage.log) == 0
   prove ledger.cost.units == balance.units + cents(ledger.requested) + cents(ledger.work)
   bills = write_bills(
@@ -176,7 +177,6 @@ fn write_bills(
   var bills = List<Bill>()
   for at, program in programs {
     invariant bills.size == at
-    invariant bills.sum(bill => bill.refund.units) == cents(refunds[..at])
     invariant bills.sum(bill => bill.total.units)
       == cents(shared[..at])
         + cents(ledger.requested[..at])

@@ -79,8 +79,6 @@ pub fn check_programs(programs: [Program]) {
 
   if not programs.any(program => program.share > 0) { fail Problem.no_shares }
   for at, program in programs {
-    invariant has_distinct_names(programs[..at])
-
     if find_program(programs, program.name) != at { fail Problem.repeated_program(program.name) }
   }
 }
