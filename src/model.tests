@@ -1,5 +1,6 @@
 // Compares the library with a slow model, which measures the whole track of the voyage before and
 // after each departure. The distance tables are arbitrary, so they have shortcuts and one-way legs.
+import ./ledger { Departure, Outcome }
 import ./money { Money }
 import ./samples { call, delay, detour, early_call, skip }
 import ./settlement { Settlement, settle }
@@ -25,24 +26,28 @@ data Model {
   plan: Plan,
   behind: List<Place> = [:port],
   ahead: List<Place>,
-  delays: Int = 0,
+  delay_miles: Int = 0,
+  delay_costs: Int = 0,
   weather: Int = 0,
   savings: Int = 0,
   requested: [Int; 3] = [0; 3],
   work: [Int; 3] = [0; 3],
   log: List<Entry> = [],
+  departures: List<Departure> = [],
 }
 
-// What the whole voyage will have cost, apart from work, if nothing else changes.
-fn Model.forecast(self) -> Int {
+fn Model.miles(self) -> Int {
   track = @behind + @ahead
-  var miles = 0
+  var miles = @delay_miles
   for at in 1..track.size {
     if track[at - 1] != track[at] { miles += @plan.miles[Int(track[at - 1])][Int(track[at])] }
   }
 
-  miles * @plan.cents_per_mile + @delays
+  miles
 }
+
+// What the whole voyage will have cost, apart from work, if nothing else changes.
+fn Model.forecast(self) -> Int { @miles() * @plan.cents_per_mile + @delay_costs }
 
 fn Model.arrive(edit self, place: Place, work: Work) {
   @behind.push(place)
@@ -57,6 +62,7 @@ fn Model.pull_out(edit self, choice: u8) -> Place {
 fn Model.apply(edit self, step: Step) {
   if @ahead.is_empty() and step is :call(_) | :early_call(_, _, _) | :skip(_, _) { return }
   before = @forecast()
+  miles_before = @miles()
   asker: Member? = match step {
     :call(work) => {
       place = @pull_out(0)
@@ -81,20 +87,32 @@ fn Model.apply(edit self, step: Step) {
       by
     }
     :delay(by, miles, cents) => {
-      @delays += Int(miles) * @plan.cents_per_mile + cents
+      @delay_miles += miles
+      @delay_costs += cents
       @log.push(delay(reason(by), miles, Money.units(cents)))
       by
     }
   }
 
   extra = @forecast() - before
-  if extra < 0 {
+  outcome: Outcome = if extra < 0 {
     @savings -= extra
+    :saving
   } else if asker is some(member) {
     @requested[Int(member)] += extra
+    :charged(member.name)
   } else {
     @weather += extra
+    :weather_loss
   }
+
+  if step is :call(_) { return }
+  @departures.push(Departure {
+    entry: @log.size,
+    miles: @miles() - miles_before,
+    amount: Money.units(extra),
+    outcome,
+  })
 }
 
 // Hands out the spare cents one at a time, each to whoever is then owed the most.
@@ -172,7 +190,7 @@ test "any voyage is settled as the model settles it" (
   expect settled.cost.units == model.forecast() + model.work.sum()
   expect settled.planned.units == planned
   expect (settled.weather.units, settled.savings.units) == (model.weather, model.savings)
-  expect settled.departures.size == model.log.count(entry => entry is not :call(_))
+  expect settled.departures == model.departures
   expect settled.departures.sum(departure => departure.amount.units) == model.forecast() - planned
   expect settled.bills.map(bill => bill.program) == ["tide", "wave", "wind"]
   model.expect_bills(settled, planned)
