@@ -4,8 +4,7 @@ import io
 import json
 import system
 import ./report { report }
-import ./settlement { settle }
-import ./voyage { Voyage }
+import ../resettle { Voyage, settle }
 
 // Settles a shared voyage, given as JSON in FILE or on standard input.
 data Options {

@@ -1,4 +1,4 @@
-// The library's entry point: turns a voyage into a final bill for each program.
+// Turns a voyage into a final bill for each program.
 import json { Json }
 import ./ledger { Departure, Ledger, charge_jobs, no_charges, replay }
 import ./money { Cost, Money, cents, is_within_a_cent, minus, plus, split, times }

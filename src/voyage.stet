@@ -59,7 +59,7 @@ pub fn Entry.work(self) -> [Job] {
   }
 }
 
-pub fn Voyage.agreed_route(self) -> Route {
+internal fn Voyage.agreed_route(self) -> Route {
   Route { here: @start, ahead: @stops.map(stop => stop.place) }
 }
 
