@@ -24,3 +24,19 @@
 4. Weather losses and savings are shared by the agreed shares, and rounding moves less than a cent.
 5. Nobody makes money from the voyage: no bill is negative.
 6. Whatever a program paid beyond its bill comes back as credit, and nothing else does.
+
+## Other rules
+
+- A spare cent goes to the program whose share rounding cut the most, and on a tie to the one listed
+  first.
+- A program may have a share of 0, and then pays only for its own requests and work.
+- Any program may request a skip, even of another program's station.
+- If the route stops at a place twice, a skip or an early call takes the next of those stops.
+- A detour to a place that's still ahead is an extra visit, and the planned stop stays on the route.
+- The last stop can be skipped too, so a voyage can end early or at another port.
+- A table may make a roundabout way shorter than the direct one. A detour that shortens the voyage is
+  then a shared saving, and a skip that lengthens it is an extra cost that goes by its reason.
+- The table needs every leg of the route as it stood at any time, even one that was never sailed. A
+  missing distance is refused, and never guessed. A place is always 0 miles from itself.
+- Names have to match exactly, and an unknown JSON field is refused.
+- Log entries count from 1, except in a JSON path such as `log[2].miles`, which counts from 0.
