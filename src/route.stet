@@ -80,7 +80,8 @@ pub fn Route.detour(edit self, distances: Distances, place: Str) -> Move {
 // Drops the next stop at `place`.
 pub fn Route.skip(edit self, distances: Distances, place: Str) -> Move {
   claim if succeeds {
-    @here == old @here
+    (old @ahead).has(place)
+      and @here == old @here
       and @ahead == without_stop(old @ahead, place)
       and result.sailed == 0
       and is_measured(result, distances, old self, self)
@@ -96,7 +97,8 @@ pub fn Route.skip(edit self, distances: Distances, place: Str) -> Move {
 // Makes the next stop at `place` now, before any that were to come first.
 pub fn Route.call_early(edit self, distances: Distances, place: Str) -> Move {
   claim if succeeds {
-    @here == place
+    (old @ahead).has(place)
+      and @here == place
       and @ahead == without_stop(old @ahead, place)
       and result.sailed == leg(distances, old @here, place)
       and is_measured(result, distances, old self, self)

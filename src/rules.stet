@@ -26,12 +26,45 @@ pub spec fn stops_after(voyage: Voyage, log: [Entry]) -> [Text] {
   }
 }
 
-// Whether each call was at the next stop, so that none was at a stop that had been skipped.
+// Whether each call was at the next stop, and each early call and skip was of a stop still ahead.
 pub spec fn keeps_to_route(voyage: Voyage, log: [Entry]) -> Bool {
   entry = log.last() else return true
   before = all_but_last(log)
-  keeps_to_route(voyage, before)
-    and if entry is :call(stop) { stops_after(voyage, before).first() == stop.place }
+  ahead = stops_after(voyage, before)
+  keeps_to_route(voyage, before) and match entry {
+    :call(stop) => ahead.first() == stop.place
+    :early_call(visit) => ahead.has(visit.place)
+    :skip(skip) => ahead.has(skip.place)
+    :detour(_) | :delay(_) => true
+  }
+}
+
+// How often the ship called at this place, early or in turn. A detour isn't one of the agreed
+// stops.
+pub spec fn calls_at(place: Str, log: [Entry]) -> Int {
+  log.count(entry => match entry {
+    :call(stop) => stop.place == place
+    :early_call(visit) => visit.place == place
+    :detour(_) | :skip(_) | :delay(_) => false
+  })
+}
+
+pub spec fn skips_of(place: Str, log: [Entry]) -> Int {
+  log.count(entry => entry is :skip(skip) and skip.place == place)
+}
+
+pub spec fn stops_at(place: Str, stops: [Stop]) -> Int { stops.count(stop => stop.place == place) }
+
+// Every agreed stop has been made, has been skipped or is still ahead.
+pub proof fn no_stop_is_used_twice(voyage: Voyage, log: [Entry], place: Str) {
+  require keeps_to_route(voyage, log)
+
+  claim calls_at(place, log)
+      + skips_of(place, log)
+      + stops_after(voyage, log).count(stop => stop == place)
+    == stops_at(place, voyage.stops)
+
+  if not log.is_empty() { no_stop_is_used_twice(voyage, all_but_last(log), place) }
 }
 
 // The cost of sailing the rest of the route as it stands.

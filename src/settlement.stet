@@ -36,9 +36,19 @@ pub fn settle(voyage: Voyage) -> Settlement fails Refusal {
 
   claim never panics
 
-  // Every stop was either made or skipped, and the ship never called at one that it had skipped.
+  // The log kept to the route as it stood, and left no stop on it.
   claim if succeeds {
     rules.keeps_to_route(voyage, log) and rules.stops_after(voyage, log).is_empty()
+  }
+
+  // Each agreed stop was made or skipped, and never both. So no call, early or not, can bring work
+  // at a skipped stop onto a bill.
+  claim if succeeds {
+    every place: Text {
+      rules.calls_at(place, log) + rules.skips_of(place, log) == rules.stops_at(place, voyage.stops)
+    }
+  } by {
+    rules.no_stop_is_used_twice(voyage, log, place)
   }
 
   // Each program gets one bill, and the bills add up to the ship's cost.

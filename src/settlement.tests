@@ -1,6 +1,7 @@
 import ./samples {
   at_a, at_b, at_c, call, circuit_with, delay, detour, early_call, home, job, skip,
 }
+import ./voyage { Reason }
 
 fn as_planned() -> Voyage { circuit_with([at_a, at_b, at_c, home]) }
 
@@ -121,6 +122,17 @@ test "the ship can't call at a skipped station, but it can make a detour back th
   back = detour("B", :request("wave"), job("wave", 200))
   wave = settle(circuit_with([at_a, skip("B"), at_c, back, home])).bills[1]
   expect (wave.requested, wave.work) == (400, 200)
+}
+
+test "only a stop that's still ahead can be made early or skipped" {
+  // A was made, B was skipped and X was never planned.
+  place = each("A", "B", "X")
+  reason: Reason = each(:weather, :request("wave"))
+  entry = each(early_call(place, reason, job("wave", 200)), skip(place, reason))
+  expect settle(circuit_with([at_a, skip("B"), entry, at_c, home])) fails Refusal {
+    problem: :not_ahead(place),
+    entry: 3,
+  }
 }
 
 test "an early call is charged for what the new order adds" {
