@@ -94,7 +94,7 @@ fn main() {
 
 ## What's proved, and what's tested
 
-These are proved of every settlement that `settle` returns. The claims are in src/settlement.stet,
+These are proved of every settlement that `settle` returns. The claims are in resettle.stet,
 and their terms are in src/rules.stet.
 
 - The final bills add up to the ship's cost, to the cent. That cost is the log's miles at the agreed

@@ -3,8 +3,9 @@ pub module
 
 import ./src/distances
 import ./src/ledger
-import ./src/money
+import ./src/money { is_within_a_cent }
 import ./src/problems
+import ./src/rules
 import ./src/settlement
 import ./src/voyage
 
@@ -32,5 +33,92 @@ pub type Money = money.Money
 pub type Refusal = problems.Refusal
 pub type Problem = problems.Problem
 
-// Works out each program's final bill and credit. The claims are in src/settlement.stet.
-pub fn settle(trip: Voyage) -> Settlement fails Refusal { settlement.settle(trip) }
+// Works out each program's final bill and credit. The claims' terms are in src/rules.stet.
+pub fn settle(trip: Voyage) -> Settlement fails Refusal {
+  spec log = trip.log
+  spec programs = trip.programs
+
+  claim never panics
+
+  // The log kept to the route as it stood, and left no stop on it.
+  claim if succeeds {
+    rules.keeps_to_route(trip, log) and rules.stops_after(trip, log).is_empty()
+  }
+
+  // Each agreed stop was made or skipped, and never both. So no call, early or not, can bring work
+  // at a skipped stop onto a bill.
+  claim if succeeds {
+    every place: Text {
+      rules.calls_at(place, log) + rules.skips_of(place, log) == rules.stops_at(place, trip.stops)
+    }
+  } by {
+    rules.no_stop_is_used_twice(trip, log, place)
+  }
+
+  // Each program gets one bill, and the bills add up to the ship's cost.
+  claim if succeeds {
+    result.bills.size == programs.size
+      and every i, bill in result.bills { bill.program == programs[i].name }
+  }
+
+  claim if succeeds {
+    result.cost.units == rules.ship_cost(trip, log)
+      and result.bills.sum(bill => bill.total.units) == result.cost.units
+  }
+
+  // A bill has the program's share, its own requests and the work done for it, and nothing else.
+  claim if succeeds {
+    every i, bill in result.bills {
+      is_within_a_cent(
+        bill.shared.units,
+        result.shared.units,
+        programs[i].share,
+        programs.sum(program => program.share),
+      )
+        and bill.requested.units == rules.requested_by(trip, log, bill.program)
+        and bill.work.units == rules.cost_to(bill.program, rules.work_done(log))
+        and bill.total == bill.shared + bill.requested - bill.refund + bill.work
+    }
+  }
+
+  // Weather and savings are shared, and there's only a refund if there's nothing left to share.
+  claim if succeeds {
+    result.planned.units == rules.cost_ahead(trip, [])
+      and result.weather.units == rules.lost_to_weather(trip, log)
+      and result.savings.units == rules.saved(trip, log)
+      and result.shared == max(result.planned + result.weather - result.savings, 0)
+      and result.refund == max(result.savings - result.planned - result.weather, 0)
+      and result.bills.sum(bill => bill.refund.units) == result.refund.units
+  }
+
+  // Nobody makes money from the voyage, or gets back more than it was charged.
+  claim if succeeds {
+    every bill in result.bills {
+      0 <= bill.work <= bill.total and 0 <= bill.refund <= bill.requested
+    }
+  }
+
+  // The agreed amount is the program's share of the planned sailing, and its own planned work.
+  claim if succeeds {
+    every i, bill in result.bills {
+      sailing = bill.agreed.units - rules.cost_to(bill.program, rules.work_planned(trip.stops))
+      is_within_a_cent(
+        sailing,
+        result.planned.units,
+        programs[i].share,
+        programs.sum(program => program.share),
+      )
+    }
+  }
+
+  // What was paid beyond the bill is credit.
+  claim if succeeds {
+    every i, bill in result.bills {
+      bill.paid == (programs[i].paid else bill.agreed)
+        and bill.paid + bill.due - bill.credit == bill.total
+        and min(bill.due, bill.credit) == 0
+    }
+  }
+
+  settlement.work_out(trip) catch Problem(problem) { fail Refusal { problem } }
+}

@@ -3,8 +3,8 @@
 import ./ledger { Departure, Outcome }
 import ./money { Money }
 import ./samples { call, delay, detour, early_call, skip }
-import ./settlement { Settlement, settle }
 import ./voyage { Entry, Job, Program, Reason, Stop, Voyage }
+import ../resettle { Settlement, settle }
 
 type Place = port | a | b | c | d
 type Member = tide | wave | wind

@@ -1,8 +1,7 @@
 // Turns a voyage into a final bill for each program.
 import json { Json }
 import ./ledger { Departure, Ledger, charge_jobs, no_charges, replay }
-import ./money { Cost, Money, cents, is_within_a_cent, minus, plus, split, times }
-import ./problems { Problem, Refusal }
+import ./money { Cost, Money, cents, minus, plus, split, times }
 import ./rules
 import ./voyage { Program, Voyage, check_programs, has_distinct_names }
 
@@ -30,96 +29,8 @@ pub data Bill {
   credit: Money,  // toward the next voyage
 }
 
-pub fn settle(voyage: Voyage) -> Settlement fails Refusal {
-  spec log = voyage.log
-  spec programs = voyage.programs
-
-  claim never panics
-
-  // The log kept to the route as it stood, and left no stop on it.
-  claim if succeeds {
-    rules.keeps_to_route(voyage, log) and rules.stops_after(voyage, log).is_empty()
-  }
-
-  // Each agreed stop was made or skipped, and never both. So no call, early or not, can bring work
-  // at a skipped stop onto a bill.
-  claim if succeeds {
-    every place: Text {
-      rules.calls_at(place, log) + rules.skips_of(place, log) == rules.stops_at(place, voyage.stops)
-    }
-  } by {
-    rules.no_stop_is_used_twice(voyage, log, place)
-  }
-
-  // Each program gets one bill, and the bills add up to the ship's cost.
-  claim if succeeds {
-    result.bills.size == programs.size
-      and every i, bill in result.bills { bill.program == programs[i].name }
-  }
-
-  claim if succeeds {
-    result.cost.units == rules.ship_cost(voyage, log)
-      and result.bills.sum(bill => bill.total.units) == result.cost.units
-  }
-
-  // A bill has the program's share, its own requests and the work done for it, and nothing else.
-  claim if succeeds {
-    every i, bill in result.bills {
-      is_within_a_cent(
-        bill.shared.units,
-        result.shared.units,
-        programs[i].share,
-        programs.sum(program => program.share),
-      )
-        and bill.requested.units == rules.requested_by(voyage, log, bill.program)
-        and bill.work.units == rules.cost_to(bill.program, rules.work_done(log))
-        and bill.total == bill.shared + bill.requested - bill.refund + bill.work
-    }
-  }
-
-  // Weather and savings are shared, and there's only a refund if there's nothing left to share.
-  claim if succeeds {
-    result.planned.units == rules.cost_ahead(voyage, [])
-      and result.weather.units == rules.lost_to_weather(voyage, log)
-      and result.savings.units == rules.saved(voyage, log)
-      and result.shared == max(result.planned + result.weather - result.savings, 0)
-      and result.refund == max(result.savings - result.planned - result.weather, 0)
-      and result.bills.sum(bill => bill.refund.units) == result.refund.units
-  }
-
-  // Nobody makes money from the voyage, or gets back more than it was charged.
-  claim if succeeds {
-    every bill in result.bills {
-      0 <= bill.work <= bill.total and 0 <= bill.refund <= bill.requested
-    }
-  }
-
-  // The agreed amount is the program's share of the planned sailing, and its own planned work.
-  claim if succeeds {
-    every i, bill in result.bills {
-      sailing = bill.agreed.units - rules.cost_to(bill.program, rules.work_planned(voyage.stops))
-      is_within_a_cent(
-        sailing,
-        result.planned.units,
-        programs[i].share,
-        programs.sum(program => program.share),
-      )
-    }
-  }
-
-  // What was paid beyond the bill is credit.
-  claim if succeeds {
-    every i, bill in result.bills {
-      bill.paid == (programs[i].paid else bill.agreed)
-        and bill.paid + bill.due - bill.credit == bill.total
-        and min(bill.due, bill.credit) == 0
-    }
-  }
-
-  work_out(voyage) catch Problem(problem) { fail Refusal { problem } }
-}
-
-fn work_out(voyage: Voyage) -> Settlement {
+// The claims are on its caller, `settle` in resettle.stet.
+pub fn work_out(voyage: Voyage) -> Settlement {
   check_programs(voyage.programs)
   shares = voyage.programs.map(program => Int(program.share))
   planned = times(voyage.cost_per_mile, voyage.agreed_route().length(voyage.distances))

@@ -1,7 +1,9 @@
+import ./problems { Refusal }
 import ./samples {
   at_a, at_b, at_c, call, circuit_with, delay, detour, early_call, home, job, skip,
 }
 import ./voyage { Reason }
+import ../resettle { settle }
 
 fn as_planned() -> Voyage { circuit_with([at_a, at_b, at_c, home]) }
 
