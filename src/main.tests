@@ -4,6 +4,8 @@ import ./problems { Refusal }
 
 const spring: Str = embed "../examples/spring.json"
 const spring_report: Str = embed "../examples/spring.txt"
+const recall: Str = embed "../examples/recall.json"
+const recall_report: Str = embed "../examples/recall.txt"
 
 fn with_tool(scene: fn()) {
   scenarios.run(main, autostart: false, files: [("spring.json", spring)], scene)
@@ -21,6 +23,21 @@ test "the example is settled from a file or from standard input" with scenarios 
   with_tool(() => {
     expect run_command("spring.json") == CommandResult { stdout: spring_report }
     expect run_command("", input: spring) == CommandResult { stdout: spring_report }
+  })
+}
+
+test "a refund is printed, and taken off the requests" with scenarios {
+  with_tool(() => {
+    expect run_command("", input: recall) == CommandResult { stdout: recall_report }
+  })
+}
+
+test "the JSON of a voyage with a refund is the library's settlement" with scenarios {
+  settled = settle(json.decode<Voyage>(recall))
+  expect settled.bills.map(bill => bill.refund) == [6703.77, 2646.23, 0]
+  with_tool(() => {
+    expect run_command("--json", input: recall)
+      == CommandResult { stdout: json.encode(settled) + "\n" }
   })
 }
 

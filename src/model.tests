@@ -6,23 +6,27 @@ import ./samples { call, delay, detour, early_call, skip }
 import ./voyage { Entry, Job, Program, Reason, Stop, Voyage }
 import ../resettle { Settlement, settle }
 
-type Place = port | a | b | c | d
-type Member = tide | wave | wind
-type Work = List<(Member, u16)>
+pub type Place = port | a | b | c | d
+pub type Member = tide | wave | wind
+pub type Work = List<(Member, u16)>
 
 // An asker of none stands for the weather, and a u8 picks one of the stops ahead.
-type Step =
+pub type Step =
   | call(Work)
   | detour(Place, asker: Member?, Work)
   | early_call(u8, asker: Member?, Work)
   | skip(u8, asker: Member?)
   | delay(asker: Member?, miles: u8, cents: u16)
 
-data Plan { cents_per_mile: u16, shares: [u8; 3], stops: List<(Place, Work)>, miles: [[u8; 5]; 5] }
-  where shares.any(share => share > 0)
+pub data Plan {
+  cents_per_mile: u16,
+  shares: [u8; 3],
+  stops: List<(Place, Work)>,
+  miles: [[u8; 5]; 5],
+} where shares.any(share => share > 0)
 
 // Amounts are in cents.
-data Model {
+pub data Model {
   plan: Plan,
   behind: List<Place> = [:port],
   ahead: List<Place>,
@@ -115,6 +119,19 @@ fn Model.apply(edit self, step: Step) {
   })
 }
 
+fn model_in_port(plan: Plan) -> Model { Model { plan, ahead: plan.stops.map(stop => stop.0) } }
+
+// Takes the steps, and then skips or makes all of the stops that are left.
+pub fn model_of(plan: Plan, steps: [Step], turns_back: Bool) -> Model {
+  var model = model_in_port(plan)
+  for step in steps { model.apply(step) }
+  while not model.ahead.is_empty() {
+    model.apply(if turns_back { :skip(0, none) } else { :call([]) })
+  }
+
+  model
+}
+
 // Hands out the spare cents one at a time, each to whoever is then owed the most.
 fn apportion(cents: Int, weights: [Int]) -> List<Int> {
   if cents == 0 { return [0, 0, 0] }
@@ -136,7 +153,7 @@ fn reason(asker: Member?) -> Reason {
   if asker is some(member) { :request(member.name) } else { :weather }
 }
 
-fn Model.voyage(self) -> Voyage {
+pub fn Model.voyage(self) -> Voyage {
   Voyage {
     cost_per_mile: Money.units(@plan.cents_per_mile),
     programs: Member.all.map(member => Program {
@@ -179,13 +196,8 @@ test "any voyage is settled as the model settles it" (
   steps: List<Step>,
   turns_back: Bool,
 ) {
-  var model = Model { plan, ahead: plan.stops.map(stop => stop.0) }
-  planned = model.forecast()
-  for step in steps { model.apply(step) }
-  while not model.ahead.is_empty() {
-    model.apply(if turns_back { :skip(0, none) } else { :call([]) })
-  }
-
+  planned = model_in_port(plan).forecast()
+  model = model_of(plan, steps, turns_back)
   settled = settle(model.voyage())
   expect settled.cost.units == model.forecast() + model.work.sum()
   expect settled.planned.units == planned
