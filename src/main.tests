@@ -61,6 +61,8 @@ test "a bad voyage is refused, with where and why" with scenarios {
   with_tool(() => {
     expect run_spring_with(`"T9": 190`, `"T8": 190`)
       == refused("log entry 2: the table has no distance from T1 to T9")
+    expect run_spring_with(`"T1": 210`, `"T1": 210, "T1": 5`)
+      == refused(`"distances.Kodiak.T1": appears twice`)
     expect run_spring_with(`"share": 30`, `"share": -1`)
       == refused(`"programs[1].share": can't be negative`)
     expect run_spring_with("85.00", "85.001")
@@ -76,6 +78,15 @@ test "work can't be logged at a skipped station" with scenarios {
   with_tool(() => {
     expect run_spring_with(`"event": "skip",`, `"event": "skip", "work": [],`)
       == refused(`"log[4].work": line 32: the name at column 24 isn't allowed here`)
+  })
+}
+
+test "a wrong option exits with 2" with scenarios {
+  with_tool(() => {
+    expect run_command("--jsn spring.json") == CommandResult {
+      exit_code: 2,
+      stderr: "resettle: unknown option --jsn. Did you mean --json? (see --help)\n",
+    }
   })
 }
 
