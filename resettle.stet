@@ -91,6 +91,18 @@ pub fn settle(trip: Voyage) -> Settlement fails Refusal {
       and result.bills.sum(bill => bill.refund.units) == result.refund.units
   }
 
+  // Each departure from the plan is listed once, with what it added and who bears that.
+  claim if succeeds { rules.itemizes(result.departures, trip, log) }
+
+  // A program that adds up the list gets its own charge, the weather losses and the savings.
+  claim if succeeds {
+    result.weather.units == rules.listed_losses(result.departures)
+      and result.savings.units == rules.listed_savings(result.departures)
+      and every bill in result.bills {
+        bill.requested.units == rules.listed_charges(result.departures, bill.program)
+      }
+  }
+
   // Nobody makes money from the voyage, or gets back more than it was charged.
   claim if succeeds {
     every bill in result.bills {

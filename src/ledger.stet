@@ -51,12 +51,24 @@ pub spec fn Ledger.balances(self, voyage: Voyage, log: [Entry]) -> Bool {
       == rules.cost_ahead(voyage, []) + @weather.units - @savings.units + cents(@requested)
 }
 
+// Whether the departures are the log's, and add up to the ledger's amounts.
+pub spec fn Ledger.is_itemized(self, voyage: Voyage, log: [Entry]) -> Bool {
+  rules.itemizes(@departures, voyage, log)
+    and @weather.units == rules.listed_losses(@departures)
+    and @savings.units == rules.listed_savings(@departures)
+    and @requested.size == voyage.programs.size
+    and every i, program in voyage.programs {
+      @requested[i].units == rules.listed_charges(@departures, program.name)
+    }
+}
+
 pub fn replay(voyage: Voyage) -> Ledger {
   proved require has_distinct_names(voyage.programs)
 
   claim if succeeds {
     result.follows(voyage, voyage.log)
       and result.balances(voyage, voyage.log)
+      and result.is_itemized(voyage, voyage.log)
       and result.route.ahead.is_empty()
   }
 
@@ -69,6 +81,7 @@ pub fn replay(voyage: Voyage) -> Ledger {
   for at in 0..voyage.log.size {
     // The rules hold after every entry, and not just at the end of the voyage.
     invariant ledger.follows(voyage, voyage.log[..at]) and ledger.balances(voyage, voyage.log[..at])
+    invariant ledger.is_itemized(voyage, voyage.log[..at])
 
     ledger.post(voyage, at) catch problem { fail Refusal { problem, entry: at + 1 } }
   }
@@ -81,9 +94,11 @@ pub fn replay(voyage: Voyage) -> Ledger {
 fn Ledger.post(edit self, voyage: Voyage, at: Size) {
   proved require at < voyage.log.size and has_distinct_names(voyage.programs)
   proved require @follows(voyage, voyage.log[..at]) and @balances(voyage, voyage.log[..at])
+  proved require @is_itemized(voyage, voyage.log[..at])
 
   claim if succeeds { @follows(voyage, voyage.log[..at + 1]) }
   claim if succeeds { @balances(voyage, voyage.log[..at + 1]) }
+  claim if succeeds { @is_itemized(voyage, voyage.log[..at + 1]) }
 
   entry = voyage.log[at]
   spec before = voyage.log[..at]
@@ -91,6 +106,8 @@ fn Ledger.post(edit self, voyage: Voyage, at: Size) {
   move = follow(edit @route, voyage.distances, entry)
   prove @route.here == rules.place_after(voyage, after)
   prove @route.ahead == rules.stops_after(voyage, after)
+  prove rules.miles_behind(voyage, after) == rules.miles_behind(voyage, before) + move.sailed
+  prove rules.miles_in_all(voyage, after) == rules.miles_in_all(voyage, before) + move.added
   waiting = if entry is :delay(delay) { delay.cost } else { 0 }
   prove rules.cost_behind(voyage, after)
     == rules.cost_behind(voyage, before) + voyage.cost_per_mile.units * move.sailed + waiting.units

@@ -1,6 +1,7 @@
 // The billing rules, as the claims state them. They're worked out from the voyage alone, and use
 // none of the code that they judge. Amounts are in cents, and `log` is the voyage's log so far.
 import ./distances { leg }
+import ./ledger { Departure }
 import ./route { miles_through, without_stop }
 import ./voyage { Entry, Job, Reason, Stop, Voyage }
 
@@ -67,10 +68,31 @@ pub proof fn no_stop_is_used_twice(voyage: Voyage, log: [Entry], place: Str) {
   if not log.is_empty() { no_stop_is_used_twice(voyage, all_but_last(log), place) }
 }
 
-// The cost of sailing the rest of the route as it stands.
+// The length of the rest of the route as it stands.
+pub spec fn miles_ahead(voyage: Voyage, log: [Entry]) -> Int {
+  miles_through(voyage.distances, place_after(voyage, log), stops_after(voyage, log))
+}
+
+pub spec fn miles_behind(voyage: Voyage, log: [Entry]) -> Int {
+  claim result >= 0
+
+  entry = log.last() else return 0
+  here = place_after(voyage, all_but_last(log))
+  miles_behind(voyage, all_but_last(log)) + match entry {
+    :call(stop) => leg(voyage.distances, here, stop.place)
+    :detour(visit) | :early_call(visit) => leg(voyage.distances, here, visit.place)
+    :skip(_) => 0
+    :delay(delay) => delay.miles
+  }
+}
+
+// How long the whole voyage will be, if nothing else changes.
+pub spec fn miles_in_all(voyage: Voyage, log: [Entry]) -> Int {
+  miles_behind(voyage, log) + miles_ahead(voyage, log)
+}
+
 pub spec fn cost_ahead(voyage: Voyage, log: [Entry]) -> Int {
-  voyage.cost_per_mile.units
-    * miles_through(voyage.distances, place_after(voyage, log), stops_after(voyage, log))
+  voyage.cost_per_mile.units * miles_ahead(voyage, log)
 }
 
 // The cost of the miles sailed and the delays.
@@ -123,6 +145,49 @@ pub spec fn lost_to_weather(voyage: Voyage, log: [Entry]) -> Int {
 pub spec fn saved(voyage: Voyage, log: [Entry]) -> Int {
   if log.is_empty() { return 0 }
   saved(voyage, all_but_last(log)) + max(-added_by_last(voyage, log), 0)
+}
+
+// Whether the list has one item for each entry that has a reason, in order, and no others.
+pub spec fn itemizes(departures: [Departure], voyage: Voyage, log: [Entry]) -> Bool {
+  decreases log.size
+
+  entry = log.last() else return departures.is_empty()
+  if reason_for(entry) is none { return itemizes(departures, voyage, all_but_last(log)) }
+  departure = departures.last() else return false
+  describes_last(departure, voyage, log)
+    and itemizes(departures[..departures.size - 1], voyage, all_but_last(log))
+}
+
+// Whether the item has the last entry's number, what that entry added, and who bears it.
+pub spec fn describes_last(departure: Departure, voyage: Voyage, log: [Entry]) -> Bool {
+  entry = log.last() else return false
+  added = added_by_last(voyage, log)
+  departure.entry == log.size
+    and departure.miles == miles_in_all(voyage, log) - miles_in_all(voyage, all_but_last(log))
+    and departure.amount.units == added
+    and match departure.outcome {
+      :saving => added < 0
+      :weather_loss => added >= 0 and reason_for(entry) is some(:weather)
+      :charged(payer) =>
+        added >= 0 and reason_for(entry) is some(:request(asker)) and asker == payer
+    }
+}
+
+// What a reader of the list gets by adding up the items of one kind.
+pub spec fn listed_charges(departures: [Departure], program: Str) -> Int {
+  departures.sum(item => if item.outcome is :charged(payer) and payer == program {
+    item.amount.units
+  } else {
+    0
+  })
+}
+
+pub spec fn listed_losses(departures: [Departure]) -> Int {
+  departures.sum(item => if item.outcome is :weather_loss { item.amount.units } else { 0 })
+}
+
+pub spec fn listed_savings(departures: [Departure]) -> Int {
+  departures.sum(item => if item.outcome is :saving { -item.amount.units } else { 0 })
 }
 
 // The work that was logged where the ship stopped. The plan's work has no part in it.
