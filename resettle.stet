@@ -45,6 +45,9 @@ pub fn settle(trip: Voyage) -> Settlement fails Refusal {
     rules.keeps_to_route(trip, log) and rules.stops_after(trip, log).is_empty()
   }
 
+  // No distance is guessed: a voyage that needs a missing one is refused.
+  claim if not rules.has_distances(trip, log) { fails }
+
   // Each agreed stop was made or skipped, and never both. So no call, early or not, can bring work
   // at a skipped stop onto a bill.
   claim if succeeds {

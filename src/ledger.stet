@@ -31,6 +31,7 @@ pub type Outcome = charged(program: Text) | weather_loss | saving
 pub spec fn Ledger.follows(self, voyage: Voyage, log: [Entry]) -> Bool {
   programs = voyage.programs
   rules.keeps_to_route(voyage, log)
+    and rules.has_distances(voyage, log)
     and @route.here == rules.place_after(voyage, log)
     and @route.ahead == rules.stops_after(voyage, log)
     and @cost.units == rules.ship_cost(voyage, log)
@@ -63,7 +64,7 @@ pub spec fn Ledger.is_itemized(self, voyage: Voyage, log: [Entry]) -> Bool {
 }
 
 pub fn replay(voyage: Voyage) -> Ledger {
-  proved require has_distinct_names(voyage.programs)
+  proved require has_distinct_names(voyage.programs) and rules.has_distances(voyage, [])
 
   claim if succeeds {
     result.follows(voyage, voyage.log)
@@ -106,6 +107,7 @@ fn Ledger.post(edit self, voyage: Voyage, at: Size) {
   move = follow(edit @route, voyage.distances, entry)
   prove @route.here == rules.place_after(voyage, after)
   prove @route.ahead == rules.stops_after(voyage, after)
+  prove rules.has_distances(voyage, after)
   prove rules.miles_behind(voyage, after) == rules.miles_behind(voyage, before) + move.sailed
   prove rules.miles_in_all(voyage, after) == rules.miles_in_all(voyage, before) + move.added
   waiting = if entry is :delay(delay) { delay.cost } else { 0 }

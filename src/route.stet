@@ -1,5 +1,5 @@
 // The route as it stands: where the ship is, and the stops that it still has to make.
-import ./distances { Distances, Miles, between, leg }
+import ./distances { Distances, Miles, between, has_leg, leg }
 import ./problems { Problem }
 
 pub data Route { here: Text, ahead: List<Text> }
@@ -18,6 +18,16 @@ pub spec fn miles_through(distances: Distances, here: Str, stops: [Text]) -> Int
   leg(distances, here, next) + miles_through(distances, next, stops[1..])
 }
 
+// Whether the table has every leg of that way.
+pub spec fn is_charted(distances: Distances, here: Str, stops: [Text]) -> Bool {
+  next = stops.first() else return true
+  has_leg(distances, here, next) and is_charted(distances, next, stops[1..])
+}
+
+pub spec fn Route.has_legs(self, distances: Distances) -> Bool {
+  is_charted(distances, @here, @ahead)
+}
+
 pub spec fn without_stop(stops: [Text], place: Str) -> [Text] {
   if stops.find_where(stop => stop == place) is some(at) { stops.without(at) } else { stops }
 }
@@ -30,13 +40,23 @@ pub spec fn is_measured(move: Move, distances: Distances, before: Route, after: 
       - miles_through(distances, before.here, before.ahead)
 }
 
+// Whether the table has the leg that was sailed and the new route, given that it had the old one.
+pub spec fn stays_charted(distances: Distances, before: Route, after: Route) -> Bool {
+  if before.has_legs(distances) {
+    has_leg(distances, before.here, after.here) and after.has_legs(distances)
+  }
+}
+
 pub fn Route.length(self, distances: Distances) -> Miles {
-  claim if succeeds { result == miles_through(distances, @here, @ahead) }
+  claim if succeeds {
+    result == miles_through(distances, @here, @ahead) and @has_legs(distances)
+  }
 
   var miles: Miles = 0
   for at, stop in @ahead {
     invariant miles + miles_through(distances, @place_before(at), @ahead[at..])
       == miles_through(distances, @here, @ahead)
+    invariant is_charted(distances, @place_before(at), @ahead[at..]) == @has_legs(distances)
 
     miles =
       miles.checked_add(between(distances, @place_before(at), stop)) else fail Problem.too_large
@@ -56,6 +76,8 @@ pub fn Route.call(edit self, distances: Distances, place: Str) -> Move {
       and is_measured(result, distances, old self, self)
   }
 
+  claim if succeeds { stays_charted(distances, old self, self) }
+
   if @find(place) != 0 { fail Problem.not_next(place, @ahead[0]) }
   sailed = between(distances, @here, place)
   @here = @ahead.remove(0)
@@ -70,6 +92,8 @@ pub fn Route.detour(edit self, distances: Distances, place: Str) -> Move {
       and result.sailed == leg(distances, old @here, place)
       and is_measured(result, distances, old self, self)
   }
+
+  claim if succeeds { stays_charted(distances, old self, self) }
 
   sailed = between(distances, @here, place)
   added = extra_miles(distances, @here, place, @ahead.first())
@@ -87,9 +111,12 @@ pub fn Route.skip(edit self, distances: Distances, place: Str) -> Move {
       and is_measured(result, distances, old self, self)
   }
 
+  claim if succeeds { stays_charted(distances, old self, self) }
+
   at = @find(place)
   saved = extra_miles(distances, @place_before(at), place, @ahead.get(at + 1))
   proof removing_a_stop(distances, @here, @ahead, at)
+  proof legs_around_a_stop(distances, @here, @ahead, at)
   _ = @ahead.remove(at)
   Move { sailed: 0, added: -saved }
 }
@@ -103,6 +130,8 @@ pub fn Route.call_early(edit self, distances: Distances, place: Str) -> Move {
       and result.sailed == leg(distances, old @here, place)
       and is_measured(result, distances, old self, self)
   }
+
+  claim if succeeds { stays_charted(distances, old self, self) }
 
   if @find(place) == 0 { return @call(distances, place) }
   dropped = @skip(distances, place)
@@ -144,4 +173,21 @@ spec fn miles_by_way_of(distances: Distances, from: Str, stops: [Text]) -> Int {
   via = stops.first() else return 0
   to = stops.get(1) else return leg(distances, from, via)
   leg(distances, from, via) + leg(distances, via, to) - leg(distances, from, to)
+}
+
+// A charted route has the legs on either side of a stop, and without that stop needs just one more.
+proof fn legs_around_a_stop(distances: Distances, here: Str, stops: [Text], at: Int) {
+  require 0 <= at < stops.size
+
+  spec from = if at == 0 { here } else { stops[at - 1] }
+  spec is_last = at == stops.size - 1
+
+  claim if is_charted(distances, here, stops) {
+    has_leg(distances, from, stops[at])
+      and (is_last or has_leg(distances, stops[at], stops[at + 1]))
+      and is_charted(distances, here, stops.without(at))
+        == (is_last or has_leg(distances, from, stops[at + 1]))
+  }
+
+  if at > 0 { legs_around_a_stop(distances, stops[0], stops[1..], at - 1) }
 }

@@ -1,8 +1,8 @@
 // The billing rules, as the claims state them. They're worked out from the voyage alone, and use
 // none of the code that they judge. Amounts are in cents, and `log` is the voyage's log so far.
-import ./distances { leg }
+import ./distances { has_leg, leg }
 import ./ledger { Departure }
-import ./route { miles_through, without_stop }
+import ./route { is_charted, miles_through, without_stop }
 import ./voyage { Entry, Job, Reason, Stop, Voyage }
 
 // Where the ship is.
@@ -66,6 +66,16 @@ pub proof fn no_stop_is_used_twice(voyage: Voyage, log: [Entry], place: Str) {
     == stops_at(place, voyage.stops)
 
   if not log.is_empty() { no_stop_is_used_twice(voyage, all_but_last(log), place) }
+}
+
+// Whether the table has every leg that was sailed, and every leg of the route as it stood at any
+// time.
+pub spec fn has_distances(voyage: Voyage, log: [Entry]) -> Bool {
+  here = place_after(voyage, log)
+  if not is_charted(voyage.distances, here, stops_after(voyage, log)) { return false }
+  if log.is_empty() { return true }
+  before = all_but_last(log)
+  has_leg(voyage.distances, place_after(voyage, before), here) and has_distances(voyage, before)
 }
 
 // The length of the rest of the route as it stands.

@@ -183,6 +183,19 @@ test "a request has to come from a known program, even if it saves money" {
   expect settle(circuit_with([entry])) fails Refusal { problem: :unknown_program("kelp"), entry: 1 }
 }
 
+test "the table needs each leg of the route as it stood, even one that was never sailed" {
+  var voyage = circuit_with([at_a, skip("B"), skip("C"), home])
+  _ = voyage.distances["A"].swap_remove("C")
+  expect settle(voyage) fails Refusal { problem: :no_distance("A", "C"), entry: 2 }
+
+  // In this order, the route never goes from A to C.
+  voyage.log.swap(1, 2)
+  expect settle(voyage).cost == 700
+
+  _ = voyage.distances["B"].swap_remove("C")
+  expect settle(voyage) fails Refusal { problem: :no_distance("B", "C"), entry: none }
+}
+
 test "a detour needs its distances" {
   expect settle(circuit_with([at_a, detour("Y", :weather)])) fails Refusal {
     problem: :no_distance("A", "Y"),
