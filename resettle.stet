@@ -40,6 +40,13 @@ pub fn settle(trip: Voyage) -> Settlement fails Refusal {
 
   claim never panics
 
+  // A voyage is refused if something is wrong with it, and otherwise only for its size.
+  claim if rules.is_sound(trip) {
+    succeeds or fails Refusal { problem: :too_large, .. }
+  } else {
+    fails
+  }
+
   // The log kept to the route as it stood, and left no stop on it.
   claim if succeeds {
     rules.keeps_to_route(trip, log) and rules.stops_after(trip, log).is_empty()

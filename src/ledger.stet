@@ -30,8 +30,7 @@ pub type Outcome = charged(program: Text) | weather_loss | saving
 // Whether the ledger holds what the rules make of this much of the log.
 pub spec fn Ledger.follows(self, voyage: Voyage, log: [Entry]) -> Bool {
   programs = voyage.programs
-  rules.keeps_to_route(voyage, log)
-    and rules.has_distances(voyage, log)
+  rules.is_sound_so_far(voyage, log)
     and @route.here == rules.place_after(voyage, log)
     and @route.ahead == rules.stops_after(voyage, log)
     and @cost.units == rules.ship_cost(voyage, log)
@@ -73,6 +72,8 @@ pub fn replay(voyage: Voyage) -> Ledger {
       and result.route.ahead.is_empty()
   }
 
+  claim if rules.is_sound(voyage) { succeeds or fails Refusal { problem: :too_large, .. } }
+
   var ledger = Ledger {
     route: voyage.agreed_route(),
     requested: no_charges(voyage.programs),
@@ -84,6 +85,7 @@ pub fn replay(voyage: Voyage) -> Ledger {
     invariant ledger.follows(voyage, voyage.log[..at]) and ledger.balances(voyage, voyage.log[..at])
     invariant ledger.is_itemized(voyage, voyage.log[..at])
 
+    proof rules.stays_sound_when_cut(voyage, voyage.log, at + 1)
     ledger.post(voyage, at) catch problem { fail Refusal { problem, entry: at + 1 } }
   }
 
@@ -100,6 +102,7 @@ fn Ledger.post(edit self, voyage: Voyage, at: Size) {
   claim if succeeds { @follows(voyage, voyage.log[..at + 1]) }
   claim if succeeds { @balances(voyage, voyage.log[..at + 1]) }
   claim if succeeds { @is_itemized(voyage, voyage.log[..at + 1]) }
+  claim if rules.is_sound_so_far(voyage, voyage.log[..at + 1]) { succeeds or fails :too_large }
 
   entry = voyage.log[at]
   spec before = voyage.log[..at]
@@ -157,6 +160,7 @@ pub fn charge_jobs(edit charges: List<Money>, programs: [Program], jobs: [Job]) 
   proved require charges.size == programs.size and has_distinct_names(programs)
 
   claim charges.size == programs.size
+  claim if rules.are_for_known(jobs, programs) { succeeds or fails :too_large } else { fails }
   claim if succeeds {
     result.units == rules.cost_of(jobs) and cents(charges) == cents(old charges) + result.units
   }

@@ -47,10 +47,17 @@ pub spec fn stays_charted(distances: Distances, before: Route, after: Route) -> 
   }
 }
 
+// Whether the table has this route, the leg to `place`, and the way from there through `stops`.
+pub spec fn Route.can_sail(self, distances: Distances, place: Str, stops: [Text]) -> Bool {
+  @has_legs(distances) and has_leg(distances, @here, place) and is_charted(distances, place, stops)
+}
+
 pub fn Route.length(self, distances: Distances) -> Miles {
   claim if succeeds {
     result == miles_through(distances, @here, @ahead) and @has_legs(distances)
   }
+
+  claim if @has_legs(distances) { succeeds or fails :too_large }
 
   var miles: Miles = 0
   for at, stop in @ahead {
@@ -77,6 +84,7 @@ pub fn Route.call(edit self, distances: Distances, place: Str) -> Move {
   }
 
   claim if succeeds { stays_charted(distances, old self, self) }
+  claim if (old @ahead).first() == place and (old self).has_legs(distances) { succeeds }
 
   if @find(place) != 0 { fail Problem.not_next(place, @ahead[0]) }
   sailed = between(distances, @here, place)
@@ -94,6 +102,7 @@ pub fn Route.detour(edit self, distances: Distances, place: Str) -> Move {
   }
 
   claim if succeeds { stays_charted(distances, old self, self) }
+  claim if (old self).can_sail(distances, place, old @ahead) { succeeds or fails :too_large }
 
   sailed = between(distances, @here, place)
   added = extra_miles(distances, @here, place, @ahead.first())
@@ -112,11 +121,15 @@ pub fn Route.skip(edit self, distances: Distances, place: Str) -> Move {
   }
 
   claim if succeeds { stays_charted(distances, old self, self) }
+  claim if (old @ahead).has(place)
+      and (old self).can_sail(distances, old @here, without_stop(old @ahead, place)) {
+    succeeds or fails :too_large
+  }
 
   at = @find(place)
-  saved = extra_miles(distances, @place_before(at), place, @ahead.get(at + 1))
   proof removing_a_stop(distances, @here, @ahead, at)
   proof legs_around_a_stop(distances, @here, @ahead, at)
+  saved = extra_miles(distances, @place_before(at), place, @ahead.get(at + 1))
   _ = @ahead.remove(at)
   Move { sailed: 0, added: -saved }
 }
@@ -132,6 +145,10 @@ pub fn Route.call_early(edit self, distances: Distances, place: Str) -> Move {
   }
 
   claim if succeeds { stays_charted(distances, old self, self) }
+  claim if (old @ahead).has(place)
+      and (old self).can_sail(distances, place, without_stop(old @ahead, place)) {
+    succeeds or fails :too_large
+  }
 
   if @find(place) == 0 { return @call(distances, place) }
   dropped = @skip(distances, place)

@@ -3,7 +3,7 @@
 import ./distances { has_leg, leg }
 import ./ledger { Departure }
 import ./route { is_charted, miles_through, without_stop }
-import ./voyage { Entry, Job, Reason, Stop, Voyage }
+import ./voyage { Entry, Job, Program, Reason, Stop, Voyage, has_distinct_names }
 
 // Where the ship is.
 pub spec fn place_after(voyage: Voyage, log: [Entry]) -> Str {
@@ -213,6 +213,48 @@ pub spec fn work_done(log: [Entry]) -> [Job] {
 pub spec fn work_planned(stops: [Stop]) -> [Job] {
   stop = stops.last() else return []
   work_planned(stops[..stops.size - 1]) + stop.work
+}
+
+pub spec fn is_known(name: Str, programs: [Program]) -> Bool {
+  programs.any(program => program.name == name)
+}
+
+pub spec fn are_for_known(jobs: [Job], programs: [Program]) -> Bool {
+  every job in jobs { is_known(job.program, programs) }
+}
+
+// Whether all of the log's work and requests are from the voyage's programs.
+pub spec fn knows_its_programs(voyage: Voyage, log: [Entry]) -> Bool {
+  entry = log.last() else return true
+  knows_its_programs(voyage, all_but_last(log))
+    and (if reason_for(entry) is some(:request(asker)) { is_known(asker, voyage.programs) })
+    and match entry {
+      :call(stop) => are_for_known(stop.work, voyage.programs)
+      :detour(visit) | :early_call(visit) => are_for_known(visit.work, voyage.programs)
+      :skip(_) | :delay(_) => true
+    }
+}
+
+pub spec fn is_sound_so_far(voyage: Voyage, log: [Entry]) -> Bool {
+  keeps_to_route(voyage, log) and has_distances(voyage, log) and knows_its_programs(voyage, log)
+}
+
+// Whether there's nothing wrong with the voyage.
+pub spec fn is_sound(voyage: Voyage) -> Bool {
+  has_distinct_names(voyage.programs)
+    and voyage.programs.any(program => program.share > 0)
+    and (every stop in voyage.stops { are_for_known(stop.work, voyage.programs) })
+    and is_sound_so_far(voyage, voyage.log)
+    and stops_after(voyage, voyage.log).is_empty()
+}
+
+pub proof fn stays_sound_when_cut(voyage: Voyage, log: [Entry], size: Int) {
+  require 0 <= size <= log.size
+  decreases log.size
+
+  claim if is_sound_so_far(voyage, log) { is_sound_so_far(voyage, log[..size]) }
+
+  if size < log.size { stays_sound_when_cut(voyage, all_but_last(log), size) }
 }
 
 pub spec fn cost_of(jobs: [Job]) -> Int { jobs.sum(job => job.cost.units) }

@@ -31,6 +31,7 @@ pub data Bill {
 
 // The claims are on its caller, `settle` in resettle.stet.
 pub fn work_out(voyage: Voyage) -> Settlement {
+  proof rules.stays_sound_when_cut(voyage, voyage.log, 0)
   check_programs(voyage.programs)
   shares = voyage.programs.map(program => Int(program.share))
   planned = times(voyage.cost_per_mile, voyage.agreed_route().length(voyage.distances))
@@ -95,6 +96,8 @@ fn write_bills(
     }
   }
 
+  claim succeeds or fails :too_large
+
   var bills = List<Bill>()
   for at, program in programs {
     invariant bills.size == at
@@ -143,6 +146,12 @@ fn agreed_amounts(voyage: Voyage, take sailing: List<Money>) -> List<Money> {
       result[i].units
         == (old sailing)[i].units + rules.cost_to(program.name, rules.work_planned(voyage.stops))
     }
+  }
+
+  claim if every stop in voyage.stops { rules.are_for_known(stop.work, voyage.programs) } {
+    succeeds or fails :too_large
+  } else {
+    fails
   }
 
   var amounts = sailing
