@@ -47,6 +47,8 @@ pub fn settle(trip: Voyage) -> Settlement fails Refusal {
     fails
   }
 
+  claim if rules.is_sound(trip) and rules.always_fits(trip) { succeeds }
+
   // The log kept to the route as it stood, and left no stop on it.
   claim if succeeds {
     rules.keeps_to_route(trip, log) and rules.stops_after(trip, log).is_empty()

@@ -47,6 +47,7 @@ pub spec fn Ledger.follows(self, voyage: Voyage, log: [Entry]) -> Bool {
 // Whether every cent of the voyage, both sailed and still ahead, is assigned to someone.
 pub spec fn Ledger.balances(self, voyage: Voyage, log: [Entry]) -> Bool {
   cents(@work) == rules.cost_of(rules.work_done(log))
+    and @weather.units + cents(@requested) == rules.extra_costs(voyage, log)
     and rules.cost_behind(voyage, log) + rules.cost_ahead(voyage, log)
       == rules.cost_ahead(voyage, []) + @weather.units - @savings.units + cents(@requested)
 }
@@ -73,6 +74,7 @@ pub fn replay(voyage: Voyage) -> Ledger {
   }
 
   claim if rules.is_sound(voyage) { succeeds or fails Refusal { problem: :too_large, .. } }
+  claim if rules.is_sound(voyage) and rules.always_fits(voyage) { succeeds }
 
   var ledger = Ledger {
     route: voyage.agreed_route(),
@@ -103,6 +105,11 @@ fn Ledger.post(edit self, voyage: Voyage, at: Size) {
   claim if succeeds { @balances(voyage, voyage.log[..at + 1]) }
   claim if succeeds { @is_itemized(voyage, voyage.log[..at + 1]) }
   claim if rules.is_sound_so_far(voyage, voyage.log[..at + 1]) { succeeds or fails :too_large }
+  claim if rules.is_sound_so_far(voyage, voyage.log[..at + 1])
+      and rules.fits(voyage, voyage.log[..at])
+      and rules.fits(voyage, voyage.log[..at + 1]) {
+    succeeds
+  }
 
   entry = voyage.log[at]
   spec before = voyage.log[..at]
@@ -118,6 +125,22 @@ fn Ledger.post(edit self, voyage: Voyage, at: Size) {
     == rules.cost_behind(voyage, before) + voyage.cost_per_mile.units * move.sailed + waiting.units
   prove rules.added_by_last(voyage, after)
     == voyage.cost_per_mile.units * move.added + waiting.units
+  prove rules.extra_costs(voyage, after)
+    == rules.extra_costs(voyage, before) + max(rules.added_by_last(voyage, after), 0)
+  prove rules.cost_of(rules.work_done(after))
+    == rules.cost_of(rules.work_done(before)) + rules.cost_of(entry.work())
+  prove rules.cost_behind(voyage, after)
+      + rules.cost_ahead(voyage, after)
+      + rules.saved(voyage, after)
+    == rules.cost_ahead(voyage, []) + rules.extra_costs(voyage, after)
+  prove if rules.fits(voyage, after) {
+    rules.ship_cost(voyage, after) <= Int.max_value()
+      and rules.saved(voyage, after) <= Int.max_value()
+      and rules.extra_costs(voyage, after) <= Int.max_value()
+  }
+
+  prove voyage.cost_per_mile.units * move.sailed >= 0
+  prove @requested.all(charge => charge >= 0) and @work.all(charge => charge >= 0)
   work = charge_jobs(edit @work, voyage.programs, entry.work())
   @cost = plus(@cost, plus(times(voyage.cost_per_mile, move.sailed), plus(waiting, work)))
 
@@ -161,6 +184,12 @@ pub fn charge_jobs(edit charges: List<Money>, programs: [Program], jobs: [Job]) 
 
   claim charges.size == programs.size
   claim if rules.are_for_known(jobs, programs) { succeeds or fails :too_large } else { fails }
+  claim if rules.are_for_known(jobs, programs)
+      and (old charges).all(charge => charge >= 0)
+      and cents(old charges) + rules.cost_of(jobs) <= Int.max_value() {
+    succeeds
+  }
+
   claim if succeeds {
     result.units == rules.cost_of(jobs) and cents(charges) == cents(old charges) + result.units
   }

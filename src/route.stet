@@ -52,12 +52,20 @@ pub spec fn Route.can_sail(self, distances: Distances, place: Str, stops: [Text]
   @has_legs(distances) and has_leg(distances, @here, place) and is_charted(distances, place, stops)
 }
 
+// Whether this route, or the way to `place` and on through `stops`, has too many miles for an Int.
+pub spec fn Route.is_too_far(self, distances: Distances, place: Str, stops: [Text]) -> Bool {
+  miles_through(distances, @here, @ahead) > Int.max_value()
+    or leg(distances, @here, place) + miles_through(distances, place, stops) > Int.max_value()
+}
+
 pub fn Route.length(self, distances: Distances) -> Miles {
   claim if succeeds {
     result == miles_through(distances, @here, @ahead) and @has_legs(distances)
   }
 
-  claim if @has_legs(distances) { succeeds or fails :too_large }
+  claim if @has_legs(distances) {
+    succeeds or (fails :too_large and miles_through(distances, @here, @ahead) > Int.max_value())
+  }
 
   var miles: Miles = 0
   for at, stop in @ahead {
@@ -102,7 +110,9 @@ pub fn Route.detour(edit self, distances: Distances, place: Str) -> Move {
   }
 
   claim if succeeds { stays_charted(distances, old self, self) }
-  claim if (old self).can_sail(distances, place, old @ahead) { succeeds or fails :too_large }
+  claim if (old self).can_sail(distances, place, old @ahead) {
+    succeeds or (fails :too_large and (old self).is_too_far(distances, place, old @ahead))
+  }
 
   sailed = between(distances, @here, place)
   added = extra_miles(distances, @here, place, @ahead.first())
@@ -123,7 +133,8 @@ pub fn Route.skip(edit self, distances: Distances, place: Str) -> Move {
   claim if succeeds { stays_charted(distances, old self, self) }
   claim if (old @ahead).has(place)
       and (old self).can_sail(distances, old @here, without_stop(old @ahead, place)) {
-    succeeds or fails :too_large
+    succeeds
+      or (fails :too_large and miles_through(distances, old @here, old @ahead) > Int.max_value())
   }
 
   at = @find(place)
@@ -147,7 +158,9 @@ pub fn Route.call_early(edit self, distances: Distances, place: Str) -> Move {
   claim if succeeds { stays_charted(distances, old self, self) }
   claim if (old @ahead).has(place)
       and (old self).can_sail(distances, place, without_stop(old @ahead, place)) {
-    succeeds or fails :too_large
+    succeeds
+      or (fails :too_large
+        and (old self).is_too_far(distances, place, without_stop(old @ahead, place)))
   }
 
   if @find(place) == 0 { return @call(distances, place) }

@@ -102,6 +102,8 @@ pub spec fn miles_in_all(voyage: Voyage, log: [Entry]) -> Int {
 }
 
 pub spec fn cost_ahead(voyage: Voyage, log: [Entry]) -> Int {
+  claim result >= 0
+
   voyage.cost_per_mile.units * miles_ahead(voyage, log)
 }
 
@@ -147,12 +149,24 @@ pub spec fn requested_by(voyage: Voyage, log: [Entry], program: Str) -> Int {
 }
 
 pub spec fn lost_to_weather(voyage: Voyage, log: [Entry]) -> Int {
+  claim result >= 0
+
   entry = log.last() else return 0
   lost_to_weather(voyage, all_but_last(log))
     + if reason_for(entry) is some(:weather) { max(added_by_last(voyage, log), 0) } else { 0 }
 }
 
+// All that the departures added, whoever bears it, and with no savings taken off.
+pub spec fn extra_costs(voyage: Voyage, log: [Entry]) -> Int {
+  claim result >= 0
+
+  if log.is_empty() { return 0 }
+  extra_costs(voyage, all_but_last(log)) + max(added_by_last(voyage, log), 0)
+}
+
 pub spec fn saved(voyage: Voyage, log: [Entry]) -> Int {
+  claim result >= 0
+
   if log.is_empty() { return 0 }
   saved(voyage, all_but_last(log)) + max(-added_by_last(voyage, log), 0)
 }
@@ -257,7 +271,11 @@ pub proof fn stays_sound_when_cut(voyage: Voyage, log: [Entry], size: Int) {
   if size < log.size { stays_sound_when_cut(voyage, all_but_last(log), size) }
 }
 
-pub spec fn cost_of(jobs: [Job]) -> Int { jobs.sum(job => job.cost.units) }
+pub spec fn cost_of(jobs: [Job]) -> Int {
+  claim result >= 0
+
+  jobs.sum(job => job.cost.units)
+}
 
 pub spec fn cost_to(program: Str, jobs: [Job]) -> Int {
   claim result >= 0
@@ -267,6 +285,17 @@ pub spec fn cost_to(program: Str, jobs: [Job]) -> Int {
 
 pub spec fn ship_cost(voyage: Voyage, log: [Entry]) -> Int {
   cost_behind(voyage, log) + cost_of(work_done(log))
+}
+
+// Whether 64 bits hold the voyage's miles, and the cents of the plan, the extra costs and the work.
+pub spec fn fits(voyage: Voyage, log: [Entry]) -> Bool {
+  plan = cost_ahead(voyage, []) + cost_of(work_planned(voyage.stops))
+  miles_in_all(voyage, log) <= Int.max_value()
+    and plan + extra_costs(voyage, log) + cost_of(work_done(log)) <= Int.max_value()
+}
+
+pub spec fn always_fits(voyage: Voyage) -> Bool {
+  every size in 0..=voyage.log.size { fits(voyage, voyage.log[..size]) }
 }
 
 spec fn all_but_last(log: [Entry]) -> [Entry] { log[..max(log.size - 1, 0)] }

@@ -32,11 +32,19 @@ pub data Bill {
 // The claims are on its caller, `settle` in resettle.stet.
 pub fn work_out(voyage: Voyage) -> Settlement {
   proof rules.stays_sound_when_cut(voyage, voyage.log, 0)
+  prove if rules.always_fits(voyage) {
+    rules.fits(voyage, voyage.log[..0]) and rules.fits(voyage, voyage.log[..voyage.log.size])
+  }
+
   check_programs(voyage.programs)
   shares = voyage.programs.map(program => Int(program.share))
   planned = times(voyage.cost_per_mile, voyage.agreed_route().length(voyage.distances))
   agreed = agreed_amounts(voyage, split(planned, shares))
   ledger = replay(voyage)
+  prove voyage.log[..voyage.log.size] == voyage.log and voyage.log[..0] == []
+  prove ledger.requested.all(charge => charge >= 0)
+  prove cents(ledger.requested) >= 0
+  prove if rules.always_fits(voyage) { planned.units + ledger.weather.units <= Int.max_value() }
 
   // If this were shared when it's negative, programs would profit from other programs' detours.
   balance = plus(minus(planned, ledger.savings), ledger.weather)
@@ -46,6 +54,13 @@ pub fn work_out(voyage: Voyage) -> Settlement {
   // No sailing is left, so everything that the ledger assigned has really been spent.
   prove voyage.log[..voyage.log.size] == voyage.log and rules.cost_ahead(voyage, voyage.log) == 0
   prove ledger.cost.units == balance.units + cents(ledger.requested) + cents(ledger.work)
+  prove if rules.always_fits(voyage) {
+    shared.units + cents(ledger.requested) + cents(ledger.work) <= Int.max_value()
+  }
+
+  prove ledger.requested.all(charge => charge >= 0)
+    and ledger.work.all(charge => charge >= 0)
+    and agreed.all(amount => amount >= 0)
   bills = write_bills(
     voyage.programs,
     ledger,
@@ -76,6 +91,10 @@ fn write_bills(
 ) -> List<Bill> {
   proved require programs.size == shared.size == refunds.size == agreed.size
   proved require programs.size == ledger.requested.size == ledger.work.size
+  proved require every i in 0..programs.size { 0 <= refunds[i] <= ledger.requested[i] }
+  proved require every i in 0..programs.size {
+    shared[i] >= 0 and ledger.work[i] >= 0 and agreed[i] >= 0
+  }
 
   claim if succeeds {
     result.size == programs.size
@@ -97,6 +116,9 @@ fn write_bills(
   }
 
   claim succeeds or fails :too_large
+  claim if cents(shared) + cents(ledger.requested) + cents(ledger.work) <= Int.max_value() {
+    succeeds
+  }
 
   var bills = List<Bill>()
   for at, program in programs {
@@ -107,6 +129,9 @@ fn write_bills(
         - cents(refunds[..at])
         + cents(ledger.work[..at])
 
+    prove shared[at].units <= cents(shared)
+    prove ledger.requested[at].units <= cents(ledger.requested)
+    prove ledger.work[at].units <= cents(ledger.work)
     total = plus(plus(shared[at], minus(ledger.requested[at], refunds[at])), ledger.work[at])
     paid = program.paid else agreed[at]
     bills.push(Bill {
@@ -154,6 +179,12 @@ fn agreed_amounts(voyage: Voyage, take sailing: List<Money>) -> List<Money> {
     fails
   }
 
+  claim if (every stop in voyage.stops { rules.are_for_known(stop.work, voyage.programs) })
+      and (old sailing).all(part => part >= 0)
+      and cents(old sailing) + rules.cost_of(rules.work_planned(voyage.stops)) <= Int.max_value() {
+    succeeds
+  }
+
   var amounts = sailing
   for at, stop in voyage.stops {
     invariant amounts.size == voyage.programs.size and every i, program in voyage.programs {
@@ -162,6 +193,11 @@ fn agreed_amounts(voyage: Voyage, take sailing: List<Money>) -> List<Money> {
           + rules.cost_to(program.name, rules.work_planned(voyage.stops[..at]))
     }
 
+    invariant cents(amounts)
+      == cents(old sailing) + rules.cost_of(rules.work_planned(voyage.stops[..at]))
+
+    prove rules.cost_of(rules.work_planned(voyage.stops[..at + 1]))
+      <= rules.cost_of(rules.work_planned(voyage.stops))
     _ = charge_jobs(edit amounts, voyage.programs, stop.work)
   }
 

@@ -202,3 +202,19 @@ test "a detour needs its distances" {
     entry: 2,
   }
 }
+
+// A voyage that stays in port, so its only cost is the work done there.
+fn with_work_costing(cents: Int) -> Voyage {
+  Voyage {
+    ..as_planned(),
+    stops: [],
+    log: [detour("Port", :weather, job("wave", Money.units(cents)))],
+  }
+}
+
+test "the largest cost that fits is settled, and a cent more is refused" {
+  var voyage = with_work_costing(Int.max_value())
+  expect totals(settle(voyage)) == [0, Money.units(Int.max_value()), 0]
+  voyage.log.push(delay(:weather, 0, 0.01))
+  expect settle(voyage) fails Refusal { problem: :too_large, entry: 2 }
+}
