@@ -103,6 +103,18 @@ pub fn settle(trip: Voyage) -> Settlement fails Refusal {
       and result.bills.sum(bill => bill.refund.units) == result.refund.units
   }
 
+  // A refund is divided in proportion to what each program was charged for its requests.
+  claim if succeeds and result.refund > 0 {
+    every bill in result.bills {
+      is_within_a_cent(
+        bill.refund.units,
+        result.refund.units,
+        bill.requested.units,
+        result.bills.sum(other => other.requested.units),
+      )
+    }
+  }
+
   // Each departure from the plan is listed once, with what it added and who bears that.
   claim if succeeds { rules.itemizes(result.departures, trip, log) }
 
@@ -132,6 +144,14 @@ pub fn settle(trip: Voyage) -> Settlement fails Refusal {
         programs[i].share,
         programs.sum(program => program.share),
       )
+    }
+  }
+
+  // If the ship kept to the plan, nobody's part of the sailing moves by even a cent.
+  claim if succeeds and result.departures.is_empty() {
+    every bill in result.bills {
+      bill.total.units - bill.work.units
+        == bill.agreed.units - rules.cost_to(bill.program, rules.work_planned(trip.stops))
     }
   }
 

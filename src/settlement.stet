@@ -1,7 +1,7 @@
 // Turns a voyage into a final bill for each program.
 import json { Json }
 import ./ledger { Departure, Ledger, charge_jobs, no_charges, replay }
-import ./money { Cost, Money, cents, minus, plus, split, times }
+import ./money { Cost, Money, cents, is_within_a_cent, minus, plus, split, times }
 import ./rules
 import ./voyage { Program, Voyage, check_programs, has_distinct_names }
 
@@ -98,6 +98,7 @@ fn write_bills(
 
   claim if succeeds {
     result.size == programs.size
+      and result.sum(bill => bill.requested.units) == cents(ledger.requested)
       and result.sum(bill => bill.refund.units) == cents(refunds)
       and result.sum(bill => bill.total.units)
         == cents(shared) + cents(ledger.requested) - cents(refunds) + cents(ledger.work)
@@ -157,6 +158,11 @@ fn split_refund(refund: Cost, requested: [Money]) -> List<Money> {
 
   claim result.size == requested.size and cents(result) == refund.units
   claim every i in 0..requested.size { 0 <= result[i] <= requested[i] }
+  claim if refund > 0 {
+    every i in 0..requested.size {
+      is_within_a_cent(result[i].units, refund.units, requested[i].units, cents(requested))
+    }
+  }
 
   if refund == 0 { return List.filled(requested.size, Money(0)) }
   split(refund, requested.map(charge => charge.units))
