@@ -47,7 +47,13 @@ pub fn settle(trip: Voyage) -> Settlement fails Refusal {
     fails
   }
 
+  // That size is what 64 bits hold.
   claim if rules.is_sound(trip) and rules.always_fits(trip) { succeeds }
+
+  // If a refusal blames a log entry, it's the first one that's wrong.
+  claim if fails Refusal { problem: why, entry: some(number) } {
+    why is :too_large or rules.is_first_fault(trip, number)
+  }
 
   // The log kept to the route as it stood, and left no stop on it.
   claim if succeeds {

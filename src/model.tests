@@ -2,7 +2,8 @@
 // after each departure. The distance tables are arbitrary, so they have shortcuts and one-way legs.
 import ./ledger { Departure, Outcome }
 import ./money { Money }
-import ./samples { call, delay, detour, early_call, skip }
+import ./problems { Problem, Refusal }
+import ./samples { call, delay, detour, early_call, job, skip }
 import ./voyage { Entry, Job, Program, Reason, Stop, Voyage }
 import ../resettle { Settlement, settle }
 
@@ -206,4 +207,46 @@ test "any voyage is settled as the model settles it" (
   expect settled.departures.sum(departure => departure.amount.units) == model.forecast() - planned
   expect settled.bills.map(bill => bill.program) == ["tide", "wave", "wind"]
   model.expect_bills(settled, planned)
+}
+
+// Entries that can't come next, each with what's wrong with it.
+fn Model.wrong_entries(self) -> List<(Entry, Problem)> {
+  here = @behind[@behind.size - 1].name
+  var wrong: List<(Entry, Problem)> = [
+    (detour("uncharted", :weather), :no_distance(here, "uncharted")),
+    (detour(here, :weather, job("kelp", 1)), :unknown_program("kelp")),
+    (delay(:request("kelp"), 0, 0), :unknown_program("kelp")),
+  ]
+  for place in Place.all {
+    name = place.name
+    if not @ahead.has(place) {
+      for entry in [call(name), early_call(name, :weather), skip(name)] {
+        wrong.push((entry, :not_ahead(name)))
+      }
+    } else if place != @ahead[0] {
+      wrong.push((call(name), :not_next(name, @ahead[0].name)))
+    }
+  }
+
+  wrong
+}
+
+test "a log that goes wrong or ends early is refused, with where and why" (
+  plan: Plan,
+  steps: List<Step>,
+) {
+  var model = model_in_port(plan)
+  for step in steps { model.apply(step) }
+  voyage = model.voyage()
+
+  for (entry, problem) in model.wrong_entries() {
+    expect settle(Voyage { ..voyage, log: voyage.log + [entry] }) fails Refusal {
+      problem,
+      entry: voyage.log.size + 1,
+    }
+  }
+
+  if model.ahead.first() is some(next) {
+    expect settle(voyage) fails Refusal { problem: :unfinished(next.name), entry: none }
+  }
 }

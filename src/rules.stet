@@ -262,6 +262,13 @@ pub spec fn is_sound(voyage: Voyage) -> Bool {
     and stops_after(voyage, voyage.log).is_empty()
 }
 
+// Whether the log is sound before this entry, counting from 1, and isn't with it.
+pub spec fn is_first_fault(voyage: Voyage, number: Int) -> Bool {
+  1 <= number <= voyage.log.size
+    and is_sound_so_far(voyage, voyage.log[..number - 1])
+    and not is_sound_so_far(voyage, voyage.log[..number])
+}
+
 pub proof fn stays_sound_when_cut(voyage: Voyage, log: [Entry], size: Int) {
   require 0 <= size <= log.size
   decreases log.size
