@@ -88,6 +88,8 @@ pub fn replay(voyage: Voyage) -> Ledger {
   for at in 0..voyage.log.size {
     // The rules hold after every entry, and not just at the end of the voyage.
     invariant ledger.follows(voyage, voyage.log[..at]) and ledger.balances(voyage, voyage.log[..at])
+
+    // The departures add up after every entry too.
     invariant ledger.is_itemized(voyage, voyage.log[..at])
 
     proof rules.stays_sound_when_cut(voyage, voyage.log, at + 1)
@@ -128,21 +130,18 @@ fn Ledger.post(edit self, voyage: Voyage, at: Size) {
     == rules.cost_behind(voyage, before) + voyage.cost_per_mile.units * move.sailed + waiting.units
   prove rules.added_by_last(voyage, after)
     == voyage.cost_per_mile.units * move.added + waiting.units
+
+  // Each sum below is at most one of the totals that `fits` limits, so none of them overflows.
   prove rules.extra_costs(voyage, after)
     == rules.extra_costs(voyage, before) + max(rules.added_by_last(voyage, after), 0)
   prove rules.cost_of(rules.work_done(after))
     == rules.cost_of(rules.work_done(before)) + rules.cost_of(entry.work())
-  prove rules.cost_behind(voyage, after)
-      + rules.cost_ahead(voyage, after)
-      + rules.saved(voyage, after)
-    == rules.cost_ahead(voyage, []) + rules.extra_costs(voyage, after)
   prove if rules.fits(voyage, after) {
     rules.ship_cost(voyage, after) <= Int.max_value()
       and rules.saved(voyage, after) <= Int.max_value()
       and rules.extra_costs(voyage, after) <= Int.max_value()
   }
 
-  prove voyage.cost_per_mile.units * move.sailed >= 0
   prove @requested.all(charge => charge >= 0) and @work.all(charge => charge >= 0)
   work = charge_jobs(edit @work, voyage.programs, entry.work())
   @cost = plus(@cost, plus(times(voyage.cost_per_mile, move.sailed), plus(waiting, work)))

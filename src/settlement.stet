@@ -130,9 +130,10 @@ fn write_bills(
         - cents(refunds[..at])
         + cents(ledger.work[..at])
 
+    // No part is more than its list's total, so a bill fits if the totals do.
     prove shared[at].units <= cents(shared)
-    prove ledger.requested[at].units <= cents(ledger.requested)
-    prove ledger.work[at].units <= cents(ledger.work)
+      and ledger.requested[at].units <= cents(ledger.requested)
+      and ledger.work[at].units <= cents(ledger.work)
     total = plus(plus(shared[at], minus(ledger.requested[at], refunds[at])), ledger.work[at])
     paid = program.paid else agreed[at]
     bills.push(Bill {
