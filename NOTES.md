@@ -2,6 +2,9 @@
 
 ## Open questions about the spec
 
+- **May work be billed on a detour to a station whose stop was skipped?** It is, whether the detour
+  came before the skip or after it, since the ship went there and did the work. Rule 3 is taken to be
+  about the stop that was given up. A call or an early call for that stop is refused.
 - **What is the ship's cost?** The spec gives no invoice, so it's what the log adds up to: the miles
   sailed at an agreed price per mile, the work done, and the cost of each delay.
 - **What is a credit?** It's taken to be what a program paid ahead, less its final bill. A program
@@ -24,6 +27,8 @@
 4. Weather losses and savings are shared by the agreed shares, and rounding moves less than a cent.
 5. Nobody makes money from the voyage: no bill is negative.
 6. Whatever a program paid beyond its bill comes back as credit, and nothing else does.
+7. The itemized departures, and the figures in the printed report, add up to the bills.
+8. A voyage is refused only if something is wrong with it, or its totals don't fit in 64 bits.
 
 ## Other rules
 

@@ -31,6 +31,8 @@ The first prints:
     climate  39,472.50       0.00    0.00  16,450.50   55,923.00  58,545.00       0.00  2,622.00
     carbon   26,315.00       0.00    0.00       0.00   26,315.00  36,030.00       0.00  9,715.00
 
+[examples/recall.txt](examples/recall.txt) is the report of a voyage that has a refund.
+
 It exits with 1 if the voyage is refused, 2 for a wrong option or unreadable input, and 3 if its
 output was lost.
 
@@ -94,23 +96,49 @@ fn main() {
 
 ## What's proved, and what's tested
 
-These are proved of every settlement that `settle` returns. The claims are in resettle.stet,
-and their terms are in src/rules.stet.
+The claims are on `settle` in [resettle.stet](resettle.stet), which is the one that callers and the
+command use. Their terms are in src/rules.stet.
+
+**Proved of every settlement:**
 
 - The final bills add up to the ship's cost, to the cent. That cost is the log's miles at the agreed
-  price, plus its delays and work.
-- Each program is charged exactly what its own requests added to the route as it then stood, and
-  nothing for anyone else's. Part of that is refunded only when there are no shared costs left.
-- A program pays for just the work that was logged for it where the ship stopped. So it pays for none
-  at a skipped station, unless the log has the ship go there after all.
+  price, plus its delays and work. A bill is the program's part of the shared costs, plus its
+  requests and its work, less its refund.
+- Each program is charged exactly the extra cost of its own requests, against the route as it then
+  stood, and nothing for anyone else's.
+- Each agreed stop was made or skipped, and never both. A program pays for just the work that was
+  logged for it where the ship stopped. So it pays for none at a skipped stop, and can only pay for
+  work at that place if the log has a detour there, or the route has another stop there.
+- The list of departures has each of the log's departures once, in order, with its entry, miles,
+  amount and who bears it. The items charged to a program add up to the requests on its bill, and
+  the rest add up to the weather losses and the savings.
 - The shared costs are the planned sailing, plus weather losses, less savings, and never below zero.
-  Each program's part is less than a cent from its exact share.
-- No bill is negative, and no refund is more than the program was charged for its requests.
+  Each program's part is less than a cent from its exact share. If there are no departures, it's
+  exactly the part that was agreed.
+- There's a refund only when there are no shared costs left. It's divided in proportion to the
+  charges for requests, to within a cent, and nobody gets back more than it was charged.
+- No bill is negative.
 - What a program paid, plus what's due, less its credit, is its bill. It never both owes and has credit.
 
-`settle` is also proved never to panic.
+**Proved of which voyages are settled.** A voyage is *sound* if:
 
-These are only tested: that a sound voyage is accepted, which refusal a bad one gets, the itemized
-list of departures, who gets a spare cent, how a refund is divided, reading and writing JSON, and the
-printed report. Generated voyages are compared with a slow model, and a script settles one of 30,000
-stations. A sum that's too large for 64 bits is found at run time, and the voyage is refused.
+- its programs have different names, and at least one has a share
+- all of its work and requests are from those programs
+- each call is at the next stop, each early call or skip is of a stop that's still ahead, and no stop
+  is left at the end
+- the table has each leg that was sailed, and each leg of the route as it stood at any time
+
+Every other voyage is refused, so a missing distance never counts as 0 miles. A sound one is settled
+if its totals fit in 64 bits: the voyage's length in miles at every point, and in cents the planned
+sailing, the planned work, the extra costs and the logged work, all added together. Beyond that it's
+either settled by the same rules or refused as too large, which is found at run time. If any other
+refusal names a log entry, that's the first entry that's wrong. `settle` never panics.
+
+**Where the proofs stop.** They start from a `Voyage` and end at a `Settlement` or a `Refusal`. They
+assume the claims of Stet's standard library, and that memory and time don't run out. Negative money,
+miles and shares are refused at run time, as the JSON is read.
+
+**Only tested:** which problem a refusal names, its words, and that it names an entry when there is
+one; who gets a spare cent; reading and writing JSON; the printed report; and the command's exit
+codes. Generated voyages are compared with a slow model, and their reports are read back and added
+up. A script settles a voyage of 30,000 stations.
