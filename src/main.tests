@@ -105,6 +105,14 @@ test "lost output exits with 3" with scenarios {
   })
 }
 
+test "lost help exits with 3" with scenarios {
+  with_tool(() => {
+    process = start_command("--help")
+    process.close_output()
+    expect process.wait_for_exit(1m) == 3
+  })
+}
+
 // Changes one byte of a valid input, or truncates the input there.
 test "damaged input is refused, or its bills still add up" (position: u16, new_byte: u8?) {
   var input = copy spring.bytes
