@@ -113,6 +113,17 @@ test "lost help exits with 3" with scenarios {
   })
 }
 
+test "any command line exits with 3 if, and only if, it had output to lose" with scenarios {
+  option = each("", "--json", "--help", "-h", "--jsn")
+  operand = each("", "spring.json", "missing.json", "--json", "--help")
+  with_tool(() => {
+    usual = run_command("{option} {operand}", input: spring)
+    process = start_command("{option} {operand}", piped_input: spring.bytes)
+    process.close_output()
+    expect process.wait_for_exit(1m) == if usual.stdout.is_empty() { usual.exit_code } else { 3 }
+  })
+}
+
 // Changes one byte of a valid input, or truncates the input there.
 test "damaged input is refused, or its bills still add up" (position: u16, new_byte: u8?) {
   var input = copy spring.bytes
