@@ -19,7 +19,11 @@ const unreadable_input: u8 = 2
 const lost_output: u8 = 3
 
 fn main() -> u8 {
-  options = cli.read<Options>("resettle") catch e { return cli.report(e) }
+  options = cli.read<Options>("resettle", prints_help: false) catch e {
+    if e.reason is :help { return finish(e.help.map(line => "{line}\n").join("")) }
+    return cli.report(e)
+  }
+
   input = io.reader_or_stdin(options.file?.path()).read_all() catch e {
     return stop(unreadable_input, "{e}")
   }
@@ -27,12 +31,11 @@ fn main() -> u8 {
   // Reading is strict, since a misspelled field would otherwise drop out of the bills unnoticed.
   voyage = json.decode_strict<Voyage>(input) catch e { return stop(bad_voyage, e.public_message()) }
   settlement = settle(voyage) catch refusal { return stop(bad_voyage, "{refusal}") }
-  output = if options.json {
-    json.encode(settlement) + "\n"
-  } else {
-    report(settlement, voyage.log)
-  }
+  finish(if options.json { json.encode(settlement) + "\n" } else { report(settlement, voyage.log) })
+}
 
+// All output goes through here, so that losing any of it gives the same exit code.
+fn finish(output: Str) -> u8 {
   io.write_stdout(output) catch e { return stop(lost_output, "the output is incomplete: {e}") }
 
   0

@@ -81,6 +81,16 @@ test "work can't be logged at a skipped station" with scenarios {
   })
 }
 
+test "the help is printed" with scenarios {
+  help = "usage: resettle [options] [FILE]\n"
+    + "Settles a shared voyage, given as JSON in FILE or on standard input.\n"
+    + "  --json  print the settlement as JSON\n"
+    + "  -h, --help\n"
+  with_tool(() => {
+    expect run_command("--help") == CommandResult { stdout: help }
+  })
+}
+
 test "a wrong option exits with 2" with scenarios {
   with_tool(() => {
     expect run_command("--jsn spring.json") == CommandResult {
