@@ -74,6 +74,21 @@ test "a bad voyage is refused, with where and why" with scenarios {
   })
 }
 
+test "nothing that decides who pays, or how much, is guessed if it's left out" with scenarios {
+  (before, after, path) = each(
+    (`"cost_per_mile": 85.00,`, "", "cost_per_mile"),
+    (`, "share": 30`, "", "programs[1].share"),
+    (`, "cost": 9000`, "", "stops[2].work[0].cost"),
+    (`"reason": { "request": "tsunami" },`, "", "log[1].reason"),
+    (`, "cost": 7500`, "", "log[1].work[0].cost"),
+    (`"program": "tsunami", "cost": 7500`, `"cost": 7500`, "log[1].work[0].program"),
+    (`"delay", "reason": "weather"`, `"delay"`, "log[2].reason"),
+  )
+  with_tool(() => {
+    expect run_spring_with(before, after) == refused("\"{path}\": is needed")
+  })
+}
+
 test "work can't be logged at a skipped station" with scenarios {
   with_tool(() => {
     expect run_spring_with(`"event": "skip",`, `"event": "skip", "work": [],`)
