@@ -1,5 +1,6 @@
 // Reads the figures back from the printed report, as someone who checks a bill would.
 import ./model { Plan, Step, model_of }
+import ./samples { circuit_with, delay }
 import ../resettle { settle }
 
 type Row = List<Text>
@@ -75,4 +76,20 @@ test "the printed figures are the settlement's, and add up" (
   bills = rows_of(tables[tables.size - 1])[1..]
   expect_bills(bills, settled.bills)
   expect_costs(tables[tables.size - 2], bills, settled)
+}
+
+test "the largest figures are printed in full" {
+  most = Int.max_value()
+  var voyage = circuit_with([delay(:request("wave"), most, 0)])
+  voyage.stops = []
+  voyage.cost_per_mile = 0.01
+  voyage.programs[0].paid = Money.units(most)
+
+  largest = "92,233,720,368,547,758.07"
+  rows = rows_of(report(settle(voyage), voyage.log))
+  expect rows[1]
+    == ["1", "delay (for wave)", "9,223,372,036,854,775,807", largest, "charge to wave"]
+  expect rows.has(["Ship's cost", largest])
+  expect rows.has(["tide", "0.00", "0.00", "0.00", "0.00", "0.00", largest, "0.00", largest])
+  expect rows.has(["wave", "0.00", largest, "0.00", "0.00", largest, "0.00", largest, "0.00"])
 }
