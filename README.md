@@ -115,6 +115,7 @@ command use. Their terms are in src/rules.stet.
 - The shared costs are the planned sailing, plus weather losses, less savings, and never below zero.
   Each program's part is less than a cent from its exact share. If there are no departures, it's
   exactly the part that was agreed.
+- The agreed amounts add up to the planned sailing and the planned work, to the cent.
 - There's a refund only when there are no shared costs left. It's divided in proportion to the
   charges for requests, to within a cent, and nobody gets back more than it was charged.
 - No bill is negative.

@@ -153,6 +153,12 @@ pub fn settle(trip: Voyage) -> Settlement fails Refusal {
     }
   }
 
+  // The agreed amounts fund the plan to the cent, so no credit or debt is made by rounding them.
+  claim if succeeds {
+    result.bills.sum(bill => bill.agreed.units)
+      == result.planned.units + rules.cost_of(rules.work_planned(trip.stops))
+  }
+
   // If the ship kept to the plan, nobody's part of the sailing moves by even a cent.
   claim if succeeds and result.departures.is_empty() {
     every bill in result.bills {

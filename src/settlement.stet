@@ -100,6 +100,7 @@ fn write_bills(
     result.size == programs.size
       and result.sum(bill => bill.requested.units) == cents(ledger.requested)
       and result.sum(bill => bill.refund.units) == cents(refunds)
+      and result.sum(bill => bill.agreed.units) == cents(agreed)
       and result.sum(bill => bill.total.units)
         == cents(shared) + cents(ledger.requested) - cents(refunds) + cents(ledger.work)
   }
@@ -178,6 +179,10 @@ fn agreed_amounts(voyage: Voyage, take sailing: List<Money>) -> List<Money> {
       result[i].units
         == (old sailing)[i].units + rules.cost_to(program.name, rules.work_planned(voyage.stops))
     }
+  }
+
+  claim if succeeds {
+    cents(result) == cents(old sailing) + rules.cost_of(rules.work_planned(voyage.stops))
   }
 
   claim if every stop in voyage.stops { rules.are_for_known(stop.work, voyage.programs) } {
