@@ -97,15 +97,16 @@ fn main() {
 ## What's proved, and what's tested
 
 The claims are on `settle` in [resettle.stet](resettle.stet), which is the one that callers and the
-command use. Their terms are in src/rules.stet.
+command use. Most of their terms are in src/rules.stet.
 
 **Proved of every settlement:**
 
 - The final bills add up to the ship's cost, to the cent. That cost is the log's miles at the agreed
   price, plus its delays and work. A bill is the program's part of the shared costs, plus its
   requests and its work, less its refund.
-- Each program is charged exactly the extra cost of its own requests, against the route as it then
-  stood, and nothing for anyone else's.
+- The requests on a program's bill are exactly the extra cost of its own, each against the route as
+  it then stood. Another program's request can still move its bill, by changing what a later
+  departure adds or saves, or how a refund is divided.
 - Each agreed stop was made or skipped, and never both. A program pays for just the work that was
   logged for it where the ship stopped. So it pays for none at a skipped stop, and can only pay for
   work at that place if the log has a detour there, or the route has another stop there.
@@ -137,7 +138,8 @@ refusal names a log entry, that's the first entry that's wrong. `settle` never p
 
 **Where the proofs stop.** They start from a `Voyage` and end at a `Settlement` or a `Refusal`. They
 assume the claims of Stet's standard library, and that memory and time don't run out. Negative money,
-miles and shares are refused at run time, as the JSON is read.
+miles and shares are refused at run time, as the JSON is read. A caller in Stet that builds a `Voyage`
+with one is stopped by a panic before it reaches `settle`.
 
 **Only tested:** which problem a refusal names, its words, and that it names an entry when there is
 one; who gets a spare cent; reading and writing JSON; the printed report; and the command's exit

@@ -33,7 +33,7 @@ pub type Money = money.Money
 pub type Refusal = problems.Refusal
 pub type Problem = problems.Problem
 
-// Works out each program's final bill and credit. The claims' terms are in src/rules.stet.
+// Works out each program's final bill and credit. Most claims' terms are in src/rules.stet.
 pub fn settle(trip: Voyage) -> Settlement fails Refusal {
   spec log = trip.log
   spec programs = trip.programs
