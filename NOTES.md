@@ -4,7 +4,13 @@
 
 - **May work be billed on a detour to a station whose stop was skipped?** It is, whether the detour
   came before the skip or after it, since the ship went there and did the work. Rule 3 is taken to be
-  about the stop that was given up. A call or an early call for that stop is refused.
+  about the stop that was given up. A call or an early call for that stop is refused. The other
+  choice is to refuse such a log, since unbilled work would break rule 1. Then a return to a station
+  that a storm had closed couldn't be charged as a detour to whoever asked for it.
+- **Should one request that takes several log entries be priced as a whole?** Each entry is priced
+  alone. Say that a program asks to sail a loop backwards, which adds no miles. If its first early
+  call adds 40 miles and its second takes them off, it pays for 40 miles, and everyone shares a saving
+  of 40. The other choice is to set what a program's requests save against what they add.
 - **What is the ship's cost?** The spec gives no invoice, so it's what the log adds up to: the miles
   sailed at an agreed price per mile, the work done, and the cost of each delay.
 - **What is a credit?** It's taken to be what a program paid ahead, less its final bill. A program
@@ -12,10 +18,16 @@
 - **Who gets the saving on a skipped stop?** Everyone funded the sailing, so everyone shares the
   miles saved. The work that wasn't done is saved by the program that would have paid for it.
 - **When is "as it then stood"?** It's when the ship turns aside, since the log doesn't say when a
-  request was made. A later skip doesn't change the charge, even if it cancels the leg back.
+  request was made. A later skip doesn't change the charge, even if it cancels the leg back. So a
+  detour to a spot beside the next stop costs its program almost nothing, and if that stop is then
+  skipped, everyone pays for the way there. The other choice is to price it on the track as sailed.
 - **May a bill be negative?** By the rule above, skips can save more than all of the shared costs,
   and programs would then profit from someone else's detour. So that excess is refunded to the
-  programs that paid for detours, in proportion to their charges.
+  programs that paid for requests, in proportion to their charges.
+- **Who should get that refund?** Every request counts, even a wait that no skip made cheaper. Say
+  that one program asks for a wait of 1,000, and another is charged 600 for a detour, on a voyage
+  whose sailing ends up costing 400. They pay 875 and 525, so the second pays for some of the wait.
+  The other choice is to refund only those who were charged for miles that were never sailed.
 - **Are there other reasons?** Only weather and one program's request are known. A breakdown has to
   be logged as weather, which shares its cost. Two programs can't ask for a detour together.
 
@@ -41,6 +53,7 @@
 - The last stop can be skipped too, so a voyage can end early or at another port.
 - A table may make a roundabout way shorter than the direct one. A detour that shortens the voyage is
   then a shared saving, and a skip that lengthens it is an extra cost that goes by its reason.
+- A departure that costs nothing is still listed, by its reason, as a charge or a shared loss of 0.00.
 - The table needs every leg of the route as it stood at any time, even one that was never sailed. A
   missing distance is refused, and never guessed. A place is always 0 miles from itself.
 - Names have to match exactly, and an unknown JSON field is refused.
