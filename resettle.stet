@@ -1,8 +1,8 @@
 // Resettles a shared service voyage. Describe it as a Voyage, and pass that to `settle`.
 pub module
 
+import ./src/charges
 import ./src/distances
-import ./src/ledger
 import ./src/money { is_within_a_cent }
 import ./src/problems
 import ./src/rules
@@ -27,8 +27,8 @@ pub type Cost = money.Cost
 // What comes out.
 pub type Settlement = settlement.Settlement
 pub type Bill = settlement.Bill
-pub type Departure = ledger.Departure
-pub type Outcome = ledger.Outcome
+pub type Departure = charges.Departure
+pub type Outcome = charges.Outcome
 pub type Money = money.Money
 pub type Refusal = problems.Refusal
 pub type Problem = problems.Problem

@@ -1,31 +1,24 @@
-// Follows the log, and keeps track of what it cost and who is to pay.
+// Follows the log, and keeps track of what it cost and what each entry changed.
 import ./distances { Distances }
-import ./money { Money, cents, minus, plus, times }
+import ./money { Money, cents, plus, times }
 import ./problems { Problem, Refusal }
 import ./route { Move, Route }
 import ./rules
-import ./voyage { Entry, Job, Program, Reason, Voyage, find_program, has_distinct_names }
+import ./voyage { Entry, Job, Program, Voyage, find_program, has_distinct_names }
 
-// A list of amounts has one for each program, in the voyage's order.
 pub data Ledger {
   route: Route,
-  cost: Money = 0,  // the ship's cost so far, whoever pays it
-  weather: Money = 0,
-  savings: Money = 0,
-  requested: List<Money>,
-  work: List<Money>,
-  departures: List<Departure> = [],
+  cost: Money = 0,             // the ship's cost so far, whoever pays it
+  work: List<Money>,           // one amount for each program, in the voyage's order
+  changes: List<Change> = [],  // one for each log entry
 }
 
-// What one departure from the plan came to. The miles and the amount are negative for a saving.
-pub data Departure {
-  entry: Int,  // its place in the log, counting from 1
+// What one log entry added to the whole voyage, or if negative, took off it.
+pub data Change {
   miles: Int,
   amount: Money,
-  outcome: Outcome,
+  asker: Size?,  // the position of the program that requested it
 }
-
-pub type Outcome = charged(program: Text) | weather_loss | saving
 
 // Whether the ledger holds what the rules make of this much of the log.
 pub spec fn Ledger.follows(self, voyage: Voyage, log: [Entry]) -> Bool {
@@ -34,32 +27,11 @@ pub spec fn Ledger.follows(self, voyage: Voyage, log: [Entry]) -> Bool {
     and @route.here == rules.place_after(voyage, log)
     and @route.ahead == rules.stops_after(voyage, log)
     and @cost.units == rules.ship_cost(voyage, log)
-    and @weather.units == rules.lost_to_weather(voyage, log)
-    and @savings.units == rules.saved(voyage, log)
-    and @requested.size == programs.size
+    and rules.measures(@changes, voyage, log)
+    and cents(@work) == rules.cost_of(rules.work_done(log))
     and @work.size == programs.size
     and every i in 0..programs.size {
-      @requested[i].units == rules.requested_by(voyage, log, programs[i].name)
-        and @work[i].units == rules.cost_to(programs[i].name, rules.work_done(log))
-    }
-}
-
-// Whether every cent of the voyage, both sailed and still ahead, is assigned to someone.
-pub spec fn Ledger.balances(self, voyage: Voyage, log: [Entry]) -> Bool {
-  cents(@work) == rules.cost_of(rules.work_done(log))
-    and @weather.units + cents(@requested) == rules.extra_costs(voyage, log)
-    and rules.cost_behind(voyage, log) + rules.cost_ahead(voyage, log)
-      == rules.cost_ahead(voyage, []) + @weather.units - @savings.units + cents(@requested)
-}
-
-// Whether the departures are the log's, and add up to the ledger's amounts.
-pub spec fn Ledger.is_itemized(self, voyage: Voyage, log: [Entry]) -> Bool {
-  rules.itemizes(@departures, voyage, log)
-    and @weather.units == rules.listed_losses(@departures)
-    and @savings.units == rules.listed_savings(@departures)
-    and @requested.size == voyage.programs.size
-    and every i, program in voyage.programs {
-      @requested[i].units == rules.listed_charges(@departures, program.name)
+      @work[i].units == rules.cost_to(programs[i].name, rules.work_done(log))
     }
 }
 
@@ -67,10 +39,7 @@ pub fn replay(voyage: Voyage) -> Ledger {
   proved require has_distinct_names(voyage.programs) and rules.has_distances(voyage, [])
 
   claim if succeeds {
-    result.follows(voyage, voyage.log)
-      and result.balances(voyage, voyage.log)
-      and result.is_itemized(voyage, voyage.log)
-      and result.route.ahead.is_empty()
+    result.follows(voyage, voyage.log) and result.route.ahead.is_empty()
   }
 
   claim if rules.is_sound(voyage) { succeeds or fails Refusal { problem: :too_large, .. } }
@@ -79,18 +48,10 @@ pub fn replay(voyage: Voyage) -> Ledger {
     why is :too_large or rules.is_first_fault(voyage, number)
   }
 
-  var ledger = Ledger {
-    route: voyage.agreed_route(),
-    requested: no_charges(voyage.programs),
-    work: no_charges(voyage.programs),
-  }
-
+  var ledger = Ledger { route: voyage.agreed_route(), work: no_charges(voyage.programs) }
   for at in 0..voyage.log.size {
     // The rules hold after every entry, and not just at the end of the voyage.
-    invariant ledger.follows(voyage, voyage.log[..at]) and ledger.balances(voyage, voyage.log[..at])
-
-    // The departures add up after every entry too.
-    invariant ledger.is_itemized(voyage, voyage.log[..at])
+    invariant ledger.follows(voyage, voyage.log[..at])
 
     proof rules.stays_sound_when_cut(voyage, voyage.log, at + 1)
     ledger.post(voyage, at) catch problem { fail Refusal { problem, entry: at + 1 } }
@@ -103,12 +64,9 @@ pub fn replay(voyage: Voyage) -> Ledger {
 // Adds the log entry at this position.
 fn Ledger.post(edit self, voyage: Voyage, at: Size) {
   proved require at < voyage.log.size and has_distinct_names(voyage.programs)
-  proved require @follows(voyage, voyage.log[..at]) and @balances(voyage, voyage.log[..at])
-  proved require @is_itemized(voyage, voyage.log[..at])
+  proved require @follows(voyage, voyage.log[..at])
 
   claim if succeeds { @follows(voyage, voyage.log[..at + 1]) }
-  claim if succeeds { @balances(voyage, voyage.log[..at + 1]) }
-  claim if succeeds { @is_itemized(voyage, voyage.log[..at + 1]) }
   claim if rules.is_sound_so_far(voyage, voyage.log[..at + 1]) { succeeds or fails :too_large }
   claim if rules.is_sound_so_far(voyage, voyage.log[..at + 1])
       and rules.fits(voyage, voyage.log[..at])
@@ -138,18 +96,22 @@ fn Ledger.post(edit self, voyage: Voyage, at: Size) {
     == rules.cost_of(rules.work_done(before)) + rules.cost_of(entry.work())
   prove if rules.fits(voyage, after) {
     rules.ship_cost(voyage, after) <= Int.max_value()
-      and rules.saved(voyage, after) <= Int.max_value()
       and rules.extra_costs(voyage, after) <= Int.max_value()
   }
 
-  prove @requested.all(charge => charge >= 0) and @work.all(charge => charge >= 0)
+  prove @work.all(charge => charge >= 0)
   work = charge_jobs(edit @work, voyage.programs, entry.work())
   @cost = plus(@cost, plus(times(voyage.cost_per_mile, move.sailed), plus(waiting, work)))
 
-  reason = entry.reason() else return
-  amount = plus(times(voyage.cost_per_mile, move.added), waiting)
-  outcome = @assign(voyage.programs, reason, amount)
-  @departures.push(Departure { entry: at + 1, miles: move.added, amount, outcome })
+  @changes.push(Change {
+    miles: move.added,
+    amount: plus(times(voyage.cost_per_mile, move.added), waiting),
+    asker: if entry.reason() is some(:request(name)) {
+      find_program(voyage.programs, name)
+    } else {
+      none
+    },
+  })
 }
 
 fn follow(edit route: Route, distances: Distances, entry: Entry) -> Move {
@@ -159,22 +121,6 @@ fn follow(edit route: Route, distances: Distances, entry: Entry) -> Move {
     :early_call(visit) => route.call_early(distances, visit.place)
     :skip(skip) => route.skip(distances, skip.place)
     :delay(delay) => Move { sailed: delay.miles, added: delay.miles }
-  }
-}
-
-// An extra cost goes by its reason. A saving is shared whatever its reason, because everyone funded
-// the miles that it saved.
-fn Ledger.assign(edit self, programs: [Program], reason: Reason, amount: Money) -> Outcome {
-  asker = if reason is :request(name) { find_program(programs, name) } else { none }
-  if amount < 0 {
-    @savings = minus(@savings, amount)
-    :saving
-  } else if asker is some(payer) {
-    @requested[payer] = plus(@requested[payer], amount)
-    :charged(programs[payer].name)
-  } else {
-    @weather = plus(@weather, amount)
-    :weather_loss
   }
 }
 

@@ -1,6 +1,6 @@
 // Compares the library with a slow model, which measures the whole track of the voyage before and
 // after each departure. The distance tables are arbitrary, so they have shortcuts and one-way legs.
-import ./ledger { Departure, Outcome }
+import ./charges { Departure, Outcome }
 import ./money { Money }
 import ./problems { Problem, Refusal }
 import ./samples { call, delay, detour, early_call, job, skip }

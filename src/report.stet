@@ -1,6 +1,6 @@
 // A settlement as text for people to read.
 import unicode { format_table }
-import ./ledger { Departure, Outcome }
+import ./charges { Departure, Outcome }
 import ./money { Money }
 import ./settlement { Bill, Settlement }
 import ./voyage { Entry }

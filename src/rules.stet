@@ -1,7 +1,8 @@
 // The billing rules, as the claims state them. They're worked out from the voyage alone, and use
 // none of the code that they judge. Amounts are in cents, and `log` is the voyage's log so far.
+import ./charges { Departure }
 import ./distances { has_leg, leg }
-import ./ledger { Departure }
+import ./ledger { Change }
 import ./route { is_charted, miles_through, without_stop }
 import ./voyage { Entry, Job, Program, Reason, Stop, Voyage, has_distinct_names }
 
@@ -137,6 +138,23 @@ pub spec fn reason_for(entry: Entry) -> Reason? {
     :skip(skip) => skip.reason
     :delay(delay) => delay.reason
   }
+}
+
+// Whether the list has one change for each entry, with what it added and who asked for it.
+pub spec fn measures(changes: [Change], voyage: Voyage, log: [Entry]) -> Bool {
+  changes.size == log.size
+    and every at in 0..log.size { measures_last(changes[at], voyage, log[..at + 1]) }
+}
+
+pub spec fn measures_last(change: Change, voyage: Voyage, log: [Entry]) -> Bool {
+  entry = log.last() else return false
+  change.miles == miles_in_all(voyage, log) - miles_in_all(voyage, all_but_last(log))
+    and change.amount.units == added_by_last(voyage, log)
+    and if reason_for(entry) is some(:request(asker)) {
+      change.asker is some(at) and at < voyage.programs.size and voyage.programs[at].name == asker
+    } else {
+      change.asker is none
+    }
 }
 
 pub spec fn requested_by(voyage: Voyage, log: [Entry], program: Str) -> Int {

@@ -1,6 +1,7 @@
 // Turns a voyage into a final bill for each program.
 import json { Json }
-import ./ledger { Departure, Ledger, charge_jobs, no_charges, replay }
+import ./charges { Departure, assign_changes }
+import ./ledger { charge_jobs, no_charges, replay }
 import ./money { Cost, Money, cents, is_within_a_cent, minus, plus, split, times }
 import ./rules
 import ./voyage { Program, Voyage, check_programs, has_distinct_names }
@@ -41,42 +42,44 @@ pub fn work_out(voyage: Voyage) -> Settlement {
   planned = times(voyage.cost_per_mile, voyage.agreed_route().length(voyage.distances))
   agreed = agreed_amounts(voyage, split(planned, shares))
   ledger = replay(voyage)
+  charges = assign_changes(voyage, ledger.changes)
   prove voyage.log[..voyage.log.size] == voyage.log and voyage.log[..0] == []
-  prove ledger.requested.all(charge => charge >= 0)
-  prove cents(ledger.requested) >= 0
-  prove if rules.always_fits(voyage) { planned.units + ledger.weather.units <= Int.max_value() }
+  prove charges.requested.all(charge => charge >= 0)
+  prove cents(charges.requested) >= 0
+  prove if rules.always_fits(voyage) { planned.units + charges.weather.units <= Int.max_value() }
 
   // If this were shared when it's negative, programs would profit from other programs' detours.
-  balance = plus(minus(planned, ledger.savings), ledger.weather)
+  balance = plus(minus(planned, charges.savings), charges.weather)
   shared = max(balance, 0)
   refund = minus(shared, balance)
 
-  // No sailing is left, so everything that the ledger assigned has really been spent.
+  // No sailing is left, so everything that was assigned has really been spent.
   prove voyage.log[..voyage.log.size] == voyage.log and rules.cost_ahead(voyage, voyage.log) == 0
-  prove ledger.cost.units == balance.units + cents(ledger.requested) + cents(ledger.work)
+  prove ledger.cost.units == balance.units + cents(charges.requested) + cents(ledger.work)
   prove if rules.always_fits(voyage) {
-    shared.units + cents(ledger.requested) + cents(ledger.work) <= Int.max_value()
+    shared.units + cents(charges.requested) + cents(ledger.work) <= Int.max_value()
   }
 
-  prove ledger.requested.all(charge => charge >= 0)
+  prove charges.requested.all(charge => charge >= 0)
     and ledger.work.all(charge => charge >= 0)
     and agreed.all(amount => amount >= 0)
   bills = write_bills(
     voyage.programs,
-    ledger,
+    charges.requested,
+    ledger.work,
     split(shared, shares),
-    split_refund(refund, ledger.requested),
+    split_refund(refund, charges.requested),
     agreed,
   )
 
   Settlement {
     cost: ledger.cost,
     planned,
-    weather: ledger.weather,
-    savings: ledger.savings,
+    weather: charges.weather,
+    savings: charges.savings,
     refund,
     shared,
-    departures: ledger.departures,
+    departures: charges.departures,
     bills,
   }
 }
@@ -84,32 +87,31 @@ pub fn work_out(voyage: Voyage) -> Settlement {
 // Each list has one amount for each program.
 fn write_bills(
   programs: [Program],
-  ledger: Ledger,
+  requested: [Money],
+  work: [Money],
   shared: [Money],
   refunds: [Money],
   agreed: [Money],
 ) -> List<Bill> {
   proved require programs.size == shared.size == refunds.size == agreed.size
-  proved require programs.size == ledger.requested.size == ledger.work.size
-  proved require every i in 0..programs.size { 0 <= refunds[i] <= ledger.requested[i] }
-  proved require every i in 0..programs.size {
-    shared[i] >= 0 and ledger.work[i] >= 0 and agreed[i] >= 0
-  }
+  proved require programs.size == requested.size == work.size
+  proved require every i in 0..programs.size { 0 <= refunds[i] <= requested[i] }
+  proved require every i in 0..programs.size { shared[i] >= 0 and work[i] >= 0 and agreed[i] >= 0 }
 
   claim if succeeds {
     result.size == programs.size
-      and result.sum(bill => bill.requested.units) == cents(ledger.requested)
+      and result.sum(bill => bill.requested.units) == cents(requested)
       and result.sum(bill => bill.refund.units) == cents(refunds)
       and result.sum(bill => bill.agreed.units) == cents(agreed)
       and result.sum(bill => bill.total.units)
-        == cents(shared) + cents(ledger.requested) - cents(refunds) + cents(ledger.work)
+        == cents(shared) + cents(requested) - cents(refunds) + cents(work)
   }
 
   claim if succeeds {
     every i, bill in result {
       bill.program == programs[i].name
         and (bill.shared, bill.refund, bill.agreed) == (shared[i], refunds[i], agreed[i])
-        and (bill.requested, bill.work) == (ledger.requested[i], ledger.work[i])
+        and (bill.requested, bill.work) == (requested[i], work[i])
         and bill.total == bill.shared + bill.requested - bill.refund + bill.work
         and bill.paid == (programs[i].paid else bill.agreed)
         and bill.paid + bill.due - bill.credit == bill.total
@@ -118,31 +120,26 @@ fn write_bills(
   }
 
   claim succeeds or fails :too_large
-  claim if cents(shared) + cents(ledger.requested) + cents(ledger.work) <= Int.max_value() {
-    succeeds
-  }
+  claim if cents(shared) + cents(requested) + cents(work) <= Int.max_value() { succeeds }
 
   var bills = List<Bill>()
   for at, program in programs {
     invariant bills.size == at
     invariant bills.sum(bill => bill.total.units)
-      == cents(shared[..at])
-        + cents(ledger.requested[..at])
-        - cents(refunds[..at])
-        + cents(ledger.work[..at])
+      == cents(shared[..at]) + cents(requested[..at]) - cents(refunds[..at]) + cents(work[..at])
 
     // No part is more than its list's total, so a bill fits if the totals do.
     prove shared[at].units <= cents(shared)
-      and ledger.requested[at].units <= cents(ledger.requested)
-      and ledger.work[at].units <= cents(ledger.work)
-    total = plus(plus(shared[at], minus(ledger.requested[at], refunds[at])), ledger.work[at])
+      and requested[at].units <= cents(requested)
+      and work[at].units <= cents(work)
+    total = plus(plus(shared[at], minus(requested[at], refunds[at])), work[at])
     paid = program.paid else agreed[at]
     bills.push(Bill {
       program: program.name,
       shared: shared[at],
-      requested: ledger.requested[at],
+      requested: requested[at],
       refund: refunds[at],
-      work: ledger.work[at],
+      work: work[at],
       total,
       agreed: agreed[at],
       paid,

@@ -1,0 +1,110 @@
+// Decides who bears each departure from the plan, once the whole log has been measured.
+import ./ledger { Change, no_charges }
+import ./money { Money, cents, minus, plus }
+import ./problems { Refusal }
+import ./rules
+import ./voyage { Entry, Program, Voyage, has_distinct_names }
+
+// A list of amounts has one for each program, in the voyage's order.
+pub data Charges {
+  weather: Money = 0,
+  savings: Money = 0,
+  requested: List<Money>,
+  departures: List<Departure> = [],
+}
+
+// What one departure from the plan came to. The miles and the amount are negative for a saving.
+pub data Departure {
+  entry: Int,  // its place in the log, counting from 1
+  miles: Int,
+  amount: Money,
+  outcome: Outcome,
+}
+
+pub type Outcome = charged(program: Text) | weather_loss | saving
+
+// Whether these are the charges that the rules make of this much of the log.
+pub spec fn Charges.follow(self, voyage: Voyage, log: [Entry]) -> Bool {
+  @weather.units == rules.lost_to_weather(voyage, log)
+    and @savings.units == rules.saved(voyage, log)
+    and @requested.size == voyage.programs.size
+    and every i, program in voyage.programs {
+      @requested[i].units == rules.requested_by(voyage, log, program.name)
+    }
+}
+
+// Whether every cent of the voyage, both sailed and still ahead, is assigned to someone.
+pub spec fn Charges.balance(self, voyage: Voyage, log: [Entry]) -> Bool {
+  @weather.units + cents(@requested) == rules.extra_costs(voyage, log)
+    and rules.cost_behind(voyage, log) + rules.cost_ahead(voyage, log)
+      == rules.cost_ahead(voyage, []) + @weather.units - @savings.units + cents(@requested)
+}
+
+// Whether the departures are the log's, and add up to the charges.
+pub spec fn Charges.are_itemized(self, voyage: Voyage, log: [Entry]) -> Bool {
+  rules.itemizes(@departures, voyage, log)
+    and @weather.units == rules.listed_losses(@departures)
+    and @savings.units == rules.listed_savings(@departures)
+    and @requested.size == voyage.programs.size
+    and every i, program in voyage.programs {
+      @requested[i].units == rules.listed_charges(@departures, program.name)
+    }
+}
+
+pub fn assign_changes(voyage: Voyage, changes: [Change]) -> Charges {
+  proved require has_distinct_names(voyage.programs)
+  proved require rules.measures(changes, voyage, voyage.log)
+
+  claim if succeeds {
+    result.follow(voyage, voyage.log)
+      and result.balance(voyage, voyage.log)
+      and result.are_itemized(voyage, voyage.log)
+  }
+
+  claim succeeds or fails Refusal { problem: :too_large, .. }
+  claim if rules.always_fits(voyage) { succeeds }
+
+  var charges = Charges { requested: no_charges(voyage.programs) }
+  for at in 0..voyage.log.size {
+    invariant charges.follow(voyage, voyage.log[..at]) and charges.balance(voyage, voyage.log[..at])
+    invariant charges.are_itemized(voyage, voyage.log[..at])
+
+    charges.post(voyage, changes, at) catch problem { fail Refusal { problem, entry: at + 1 } }
+  }
+
+  charges
+}
+
+// Adds the log entry at this position.
+fn Charges.post(edit self, voyage: Voyage, changes: [Change], at: Size) {
+  proved require at < voyage.log.size and has_distinct_names(voyage.programs)
+  proved require rules.measures(changes, voyage, voyage.log)
+  proved require @follow(voyage, voyage.log[..at]) and @balance(voyage, voyage.log[..at])
+  proved require @are_itemized(voyage, voyage.log[..at])
+
+  claim if succeeds { @follow(voyage, voyage.log[..at + 1]) }
+  claim if succeeds { @balance(voyage, voyage.log[..at + 1]) }
+  claim if succeeds { @are_itemized(voyage, voyage.log[..at + 1]) }
+  claim succeeds or fails :too_large
+  claim if rules.always_fits(voyage) { succeeds }
+
+  if voyage.log[at] is :call(_) { return }
+  change = changes[at]
+  outcome = @assign(voyage.programs, change.asker, change.amount)
+  @departures.push(Departure { entry: at + 1, miles: change.miles, amount: change.amount, outcome })
+}
+
+// An extra cost goes by its reason. A saving is shared whatever its reason, because everyone funded
+// the miles that it saved.
+fn Charges.assign(edit self, programs: [Program], asker: Size?, amount: Money) -> Outcome {
+  if amount < 0 {
+    @savings = minus(@savings, amount)
+    :saving
+  } else if asker is some(payer) {
+    @requested[payer] = plus(@requested[payer], amount)
+    :charged(programs[payer].name)
+  } else {
+    @weather = plus(@weather, amount)
+    :weather_loss
+  }
+}
