@@ -34,6 +34,24 @@ pub fn circuit_with(take log: List<Entry>) -> Voyage {
   }
 }
 
+// Tide and wave have one share each of a voyage from Port that has no work. A mile costs 10.00,
+// and X is close to C. The loop by way of A, B and C is 140 miles, and by A, C and B it's 160.
+pub fn even_split(stops: [Str], take log: List<Entry>) -> Voyage {
+  Voyage {
+    cost_per_mile: 10,
+    programs: [Program { name: "tide", share: 1 }, Program { name: "wave", share: 1 }],
+    start: "Port",
+    stops: stops.map(place => Stop { place }),
+    distances: Map.of_pairs([
+      ("Port", Map.of_pairs([("A", 30), ("B", 50), ("C", 40), ("X", 45)])),
+      ("A", Map.of_pairs([("B", 40), ("C", 50), ("X", 55)])),
+      ("B", Map.of_pairs([("C", 30), ("X", 35)])),
+      ("C", Map.of_pairs([("X", 10)])),
+    ]),
+    log,
+  }
+}
+
 pub fn job(program: Str, cost: Cost) -> List<Job> { [Job { program, cost }] }
 
 pub fn call(place: Str, take work: List<Job> = []) -> Entry { :call(Stop { place, work }) }

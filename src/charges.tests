@@ -1,0 +1,79 @@
+import ./samples { call, delay, detour, early_call, even_split, home, skip }
+import ./voyage { Reason }
+import ../resettle { Settlement, settle }
+
+const short_loop: [Str] = ["A", "B", "C", "Port"]
+const long_loop: [Str] = ["A", "C", "B", "Port"]
+const for_tide: Reason = :request("tide")
+const for_wave: Reason = :request("wave")
+const to_wave: Outcome = :charged("wave")
+
+fn lines(settled: Settlement) -> List<(Money, Outcome)> {
+  settled.departures.map(departure => (departure.amount, departure.outcome))
+}
+
+fn requests(settled: Settlement) -> List<Money> { settled.bills.map(bill => bill.requested) }
+
+fn totals(settled: Settlement) -> List<Money> { settled.bills.map(bill => bill.total) }
+
+test "sailing the loop backwards costs nobody anything" {
+  (reason, outcome) = each((for_wave, to_wave), (Reason.weather, Outcome.weather_loss))
+  log = [early_call("C", reason), early_call("B", reason), call("A"), home]
+  settled = settle(even_split(short_loop, log))
+  expect lines(settled) == [(400, outcome), (-400, outcome)]
+  expect (settled.weather, settled.savings) == (0, 0)
+  expect requests(settled) == [0, 0]
+  expect totals(settled) == [700, 700]
+}
+
+test "a diversion is charged for what its entries add together" {
+  log = [
+    detour("X", for_wave),
+    early_call("C", for_wave),
+    early_call("B", for_wave),
+    call("A"),
+    home,
+  ]
+  settled = settle(even_split(short_loop, log))
+  expect lines(settled) == [(700, to_wave), (-150, to_wave), (-400, to_wave)]
+  expect requests(settled) == [0, 150]
+  expect totals(settled) == [700, 850]
+}
+
+test "a skip or a delay doesn't end a diversion, and is settled alone" {
+  log = [
+    detour("X", for_wave),
+    skip("A", for_wave),
+    delay(:weather, 0, 100),
+    early_call("C", for_wave),
+    call("B"),
+    home,
+  ]
+  settled = settle(even_split(short_loop, log))
+  expect lines(settled) == [(700, to_wave), (-600, :saving), (100, :weather_loss), (-150, to_wave)]
+  expect requests(settled) == [0, 550]
+  expect totals(settled) == [450, 1000]
+}
+
+test "another reason ends a diversion" {
+  log = [early_call("C", for_wave), early_call("B", for_tide), call("A"), home]
+  settled = settle(even_split(short_loop, log))
+  expect lines(settled) == [(400, to_wave), (-400, :saving)]
+  expect totals(settled) == [500, 900]
+}
+
+test "a call in turn ends a diversion" {
+  log = [detour("X", for_wave), call("A"), early_call("B", for_wave), call("C"), home]
+  settled = settle(even_split(long_loop, log))
+  expect lines(settled) == [(700, to_wave), (-200, :saving)]
+  expect totals(settled) == [700, 1400]
+}
+
+test "a diversion that shortens the voyage is a shared saving, in all of its lines" {
+  log = [early_call("C", for_wave), early_call("B", for_wave), call("A"), home]
+  settled = settle(even_split(long_loop, log))
+  expect lines(settled) == [(200, :saving), (-400, :saving)]
+  expect settled.savings == 200
+  expect requests(settled) == [0, 0]
+  expect totals(settled) == [700, 700]
+}
