@@ -109,6 +109,14 @@ pub fn settle(trip: Voyage) -> Settlement fails Refusal {
       and result.bills.sum(bill => bill.refund.units) == result.refund.units
   }
 
+  // However many entries one change of course takes, it's billed at what the sailing went over its
+  // plan. So it can't move money between programs on a voyage that cost just what was agreed.
+  claim if succeeds and rules.strays_once(log) {
+    overrun = rules.cost_behind(trip, log) - result.planned.units
+    result.weather.units + result.bills.sum(bill => bill.requested.units) == max(overrun, 0)
+      and result.savings.units == max(-overrun, 0)
+  }
+
   // A refund is divided in proportion to what each program was charged for its requests.
   claim if succeeds and result.refund > 0 {
     every bill in result.bills {

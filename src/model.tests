@@ -39,6 +39,8 @@ pub data Model {
   work: [Int; 3] = [0; 3],
   log: List<Entry> = [],
   departures: List<Departure> = [],
+  diversion: List<Size> = [],  // the departures of the one that's under way, which aren't settled
+  diverted_by: Member? = none,
 }
 
 fn Model.miles(self) -> Int {
@@ -99,7 +101,30 @@ fn Model.apply(edit self, step: Step) {
     }
   }
 
-  extra = @forecast() - before
+  is_diverting = step is :detour(_, _, _) | :early_call(_, _, _)
+  if step is :call(_) or (is_diverting and asker != @diverted_by) { @end_diversion() }
+  if step is :call(_) { return }
+
+  line = @departures.size
+  @departures.push(Departure {
+    entry: @log.size,
+    miles: @miles() - miles_before,
+    amount: Money.units(@forecast() - before),
+    outcome: :saving,  // until it's settled
+  })
+
+  if is_diverting {
+    @diversion.push(line)
+    @diverted_by = asker
+  } else {
+    @settle_together([line], asker)
+  }
+}
+
+fn Model.end_diversion(edit self) { @settle_together(replace(edit @diversion, []), @diverted_by) }
+
+fn Model.settle_together(edit self, lines: [Size], asker: Member?) {
+  extra = lines.sum(line => @departures[line].amount.units)
   outcome: Outcome = if extra < 0 {
     @savings -= extra
     :saving
@@ -111,13 +136,7 @@ fn Model.apply(edit self, step: Step) {
     :weather_loss
   }
 
-  if step is :call(_) { return }
-  @departures.push(Departure {
-    entry: @log.size,
-    miles: @miles() - miles_before,
-    amount: Money.units(extra),
-    outcome,
-  })
+  for line in lines { @departures[line].outcome = outcome }
 }
 
 fn model_in_port(plan: Plan) -> Model { Model { plan, ahead: plan.stops.map(stop => stop.0) } }
@@ -130,6 +149,7 @@ pub fn model_of(plan: Plan, steps: [Step], turns_back: Bool) -> Model {
     model.apply(if turns_back { :skip(0, none) } else { :call([]) })
   }
 
+  model.end_diversion()
   model
 }
 

@@ -1,6 +1,6 @@
 // The billing rules, as the claims state them. They're worked out from the voyage alone, and use
 // none of the code that they judge. Amounts are in cents, and `log` is the voyage's log so far.
-import ./charges { Departure }
+import ./charges { Departure, Outcome }
 import ./distances { has_leg, leg }
 import ./ledger { Change }
 import ./route { is_charted, miles_through, without_stop }
@@ -157,13 +157,79 @@ pub spec fn measures_last(change: Change, voyage: Voyage, log: [Entry]) -> Bool 
     }
 }
 
+// The reason for the diversion that's under way, if there is one.
+pub spec fn diverted_for(log: [Entry]) -> Reason? {
+  entry = log.last() else return none
+  match entry {
+    :call(_) => none
+    :detour(visit) | :early_call(visit) => visit.reason
+    :skip(_) | :delay(_) => diverted_for(all_but_last(log))
+  }
+}
+
+// What a diversion for this reason adds, from this position in the voyage's log until it ends.
+pub spec fn diversion_from(voyage: Voyage, at: Int, reason: Reason) -> Int {
+  decreases voyage.log.size - at
+
+  entry = voyage.log.get(at) else return 0
+  match entry {
+    :call(_) => 0
+    :detour(visit) | :early_call(visit) => if visit.reason == reason {
+      added_by_last(voyage, voyage.log[..at + 1]) + diversion_from(voyage, at + 1, reason)
+    } else {
+      0
+    }
+    :skip(_) | :delay(_) => diversion_from(voyage, at + 1, reason)
+  }
+}
+
+// What the last entry brings to be settled. A diversion counts once, in full, where it starts.
+pub spec fn counted_at_last(voyage: Voyage, log: [Entry]) -> Int {
+  entry = log.last() else return 0
+  match entry {
+    :call(_) => 0
+    :detour(visit) | :early_call(visit) => if diverted_for(all_but_last(log)) == visit.reason {
+      0
+    } else {
+      diversion_from(voyage, log.size - 1, visit.reason)
+    }
+    :skip(_) | :delay(_) => added_by_last(voyage, log)
+  }
+}
+
+// What the latest diversion to start adds in all, including any of its entries that are to come.
+pub spec fn latest_diversion(voyage: Voyage, log: [Entry]) -> Int {
+  entry = log.last() else return 0
+  before = all_but_last(log)
+  if is_diverting(entry) and diverted_for(before) != reason_for(entry) {
+    counted_at_last(voyage, log)
+  } else {
+    latest_diversion(voyage, before)
+  }
+}
+
+pub spec fn is_diverting(entry: Entry) -> Bool { entry is :detour(_) | :early_call(_) }
+
+// Whether the ship kept to its plan but for one unbroken run of detours and early calls, all for
+// one reason.
+pub spec fn strays_once(log: [Entry]) -> Bool {
+  entry = log.last() else return true
+  before = all_but_last(log)
+  strays_once(before) and match entry {
+    :call(_) => true
+    :detour(visit) | :early_call(visit) => before.all(earlier => earlier is :call(_))
+      or (before.last() is some(previous) and reason_for(previous) == visit.reason)
+    :skip(_) | :delay(_) => false
+  }
+}
+
 pub spec fn requested_by(voyage: Voyage, log: [Entry], program: Str) -> Int {
   claim result >= 0
 
   entry = log.last() else return 0
   is_its_request = reason_for(entry) is some(:request(asker)) and asker == program
   requested_by(voyage, all_but_last(log), program)
-    + if is_its_request { max(added_by_last(voyage, log), 0) } else { 0 }
+    + if is_its_request { max(counted_at_last(voyage, log), 0) } else { 0 }
 }
 
 pub spec fn lost_to_weather(voyage: Voyage, log: [Entry]) -> Int {
@@ -171,10 +237,11 @@ pub spec fn lost_to_weather(voyage: Voyage, log: [Entry]) -> Int {
 
   entry = log.last() else return 0
   lost_to_weather(voyage, all_but_last(log))
-    + if reason_for(entry) is some(:weather) { max(added_by_last(voyage, log), 0) } else { 0 }
+    + if reason_for(entry) is some(:weather) { max(counted_at_last(voyage, log), 0) } else { 0 }
 }
 
-// All that the departures added, whoever bears it, and with no savings taken off.
+// All that the departures added, whoever bears it, and with no savings taken off, even
+// within a diversion.
 pub spec fn extra_costs(voyage: Voyage, log: [Entry]) -> Int {
   claim result >= 0
 
@@ -186,7 +253,7 @@ pub spec fn saved(voyage: Voyage, log: [Entry]) -> Int {
   claim result >= 0
 
   if log.is_empty() { return 0 }
-  saved(voyage, all_but_last(log)) + max(-added_by_last(voyage, log), 0)
+  saved(voyage, all_but_last(log)) + max(-counted_at_last(voyage, log), 0)
 }
 
 // Whether the list has one item for each entry that has a reason, in order, and no others.
@@ -204,15 +271,21 @@ pub spec fn itemizes(departures: [Departure], voyage: Voyage, log: [Entry]) -> B
 pub spec fn describes_last(departure: Departure, voyage: Voyage, log: [Entry]) -> Bool {
   entry = log.last() else return false
   added = added_by_last(voyage, log)
+  whole = if is_diverting(entry) { latest_diversion(voyage, log) } else { added }
   departure.entry == log.size
     and departure.miles == miles_in_all(voyage, log) - miles_in_all(voyage, all_but_last(log))
     and departure.amount.units == added
-    and match departure.outcome {
-      :saving => added < 0
-      :weather_loss => added >= 0 and reason_for(entry) is some(:weather)
-      :charged(payer) =>
-        added >= 0 and reason_for(entry) is some(:request(asker)) and asker == payer
-    }
+    and reason_for(entry) is some(reason)
+    and is_outcome_of(departure.outcome, reason, whole)
+}
+
+// Whether this is who bears a diversion, a skip or a delay that added so much.
+pub spec fn is_outcome_of(outcome: Outcome, reason: Reason, added: Int) -> Bool {
+  match outcome {
+    :saving => added < 0
+    :weather_loss => added >= 0 and reason is :weather
+    :charged(payer) => added >= 0 and reason is :request(asker) and asker == payer
+  }
 }
 
 // What a reader of the list gets by adding up the items of one kind.
