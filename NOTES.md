@@ -7,10 +7,10 @@
   about the stop that was given up. A call or an early call for that stop is refused. The other
   choice is to refuse such a log, since unbilled work would break rule 1. Then a return to a station
   that a storm had closed couldn't be charged as a detour to whoever asked for it.
-- **Should one request that takes several log entries be priced as a whole?** Each entry is priced
-  alone. Say that a program asks to sail a loop backwards, which adds no miles. If its first early
-  call adds 40 miles and its second takes them off, it pays for 40 miles, and everyone shares a saving
-  of 40. The other choice is to set what a program's requests save against what they add.
+- **Is an early call at the next stop a call in turn?** It's taken to be what the log says it is. So
+  it has a reason, is listed at 0.00, and carries on a diversion for that reason. Only a `call` is a
+  call in turn. The other choice is to end the diversion there, which changes a bill if the entries
+  before it added miles and the ones after it took them off.
 - **What is the ship's cost?** The spec gives no invoice, so it's what the log adds up to: the miles
   sailed at an agreed price per mile, the work done, and the cost of each delay.
 - **What is a credit?** It's taken to be what a program paid ahead, less its final bill. A program
@@ -34,7 +34,8 @@
 ## Rules that must always hold
 
 1. The final bills add up to the ship's cost, to the cent.
-2. A detour is charged to whoever asked for it, and is measured against the route as it then stood.
+2. A program is charged for each diversion that it asked for just what the whole diversion added, and
+   nothing if it added nothing. Each entry is measured against the route as it then stood.
 3. A program never pays for work at a station that was skipped.
 4. Weather losses and savings are shared by the agreed shares, and rounding moves less than a cent.
 5. Nobody makes money from the voyage: no bill is negative.
@@ -51,9 +52,10 @@
 - If the route stops at a place twice, a skip or an early call takes the next of those stops.
 - A detour to a place that's still ahead is an extra visit, and the planned stop stays on the route.
 - The last stop can be skipped too, so a voyage can end early or at another port.
-- A table may make a roundabout way shorter than the direct one. A detour that shortens the voyage is
-  then a shared saving, and a skip that lengthens it is an extra cost that goes by its reason.
-- A departure that costs nothing is still listed, by its reason, as a charge or a shared loss of 0.00.
+- A table may make a roundabout way shorter than the direct one. A detour may then shorten the
+  voyage, and a skip that lengthens it is an extra cost that goes by its reason.
+- A diversion, a skip or a delay that adds nothing is still listed by its reason, as a charge or a
+  shared loss.
 - The table needs every leg of the route as it stood at any time, even one that was never sailed. A
   missing distance is refused, and never guessed. A place is always 0 miles from itself.
 - Names have to match exactly, and an unknown JSON field is refused.

@@ -63,6 +63,11 @@ A reason is `"weather"` or `{"request": "PROGRAM"}`. A call that lists no work i
 
 - Each departure from the plan is priced by how much it changed the whole voyage, as the route stood
   at that point in the log. So log a skip when it was decided.
+- A *diversion* is a run of detours and early calls that have the same reason, or one alone. It ends
+  at a call in turn, at a detour or early call with another reason, or at the end of the log. It's
+  settled by the sum of its entries' amounts. Each entry is listed with its own amount and the
+  diversion's outcome, so a charge or a loss may have a negative line, and a saving a positive one.
+- A skip or a delay is settled alone. It doesn't end a diversion, and is no part of it.
 - An extra cost goes to the program that requested it, or is shared if the reason was weather. A
   saving is shared, whatever its reason. So is the planned sailing.
 - Each program pays for the work that the log says was done for it.

@@ -1,9 +1,9 @@
 // Decides who bears each departure from the plan, once the whole log has been measured.
 import ./ledger { Change, no_charges }
 import ./money { Money, cents, minus, plus }
-import ./problems { Refusal }
+import ./problems { Problem, Refusal }
 import ./rules
-import ./voyage { Entry, Program, Voyage, has_distinct_names }
+import ./voyage { Entry, Program, Reason, Voyage, has_distinct_names }
 
 // A list of amounts has one for each program, in the voyage's order.
 pub data Charges {
@@ -11,9 +11,14 @@ pub data Charges {
   savings: Money = 0,
   requested: List<Money>,
   departures: List<Departure> = [],
+  diversion: Diversion? = none,  // the one that's under way
 }
 
-// What one departure from the plan came to. The miles and the amount are negative for a saving.
+// A run of detours and early calls for one reason. It's assigned in full where it starts.
+pub data Diversion { reason: Reason, outcome: Outcome }
+
+// What one departure from the plan came to. The miles and the amount are its own, and may be
+// negative. If it's part of a diversion, the outcome is that of the whole diversion.
 pub data Departure {
   entry: Int,  // its place in the log, counting from 1
   miles: Int,
@@ -88,10 +93,49 @@ fn Charges.post(edit self, voyage: Voyage, changes: [Change], at: Size) {
   claim succeeds or fails :too_large
   claim if rules.always_fits(voyage) { succeeds }
 
-  if voyage.log[at] is :call(_) { return }
   change = changes[at]
-  outcome = @assign(voyage.programs, change.asker, change.amount)
+  outcome = match voyage.log[at] {
+    :call(_) => {
+      @diversion = none
+      return
+    }
+    :detour(visit) | :early_call(visit) => @divert(voyage, changes, at, visit.reason)
+    :skip(_) | :delay(_) => @assign(voyage.programs, change.asker, change.amount)
+  }
+
   @departures.push(Departure { entry: at + 1, miles: change.miles, amount: change.amount, outcome })
+}
+
+// Carries on the diversion that's under way, or starts one at this position.
+fn Charges.divert(
+  edit self,
+  voyage: Voyage,
+  changes: [Change],
+  at: Size,
+  reason: Reason,
+) -> Outcome {
+  if @diversion is some(current) and current.reason == reason { return current.outcome }
+  amount = diversion_amount(voyage, changes, at, reason)
+  outcome = @assign(voyage.programs, changes[at].asker, amount)
+  @diversion = Diversion { reason, outcome }
+  outcome
+}
+
+// Adds up the diversion that starts at this position.
+fn diversion_amount(voyage: Voyage, changes: [Change], start: Size, reason: Reason) -> Money {
+  var sum: i128 = 0  // Only the whole diversion has to fit in 64 bits.
+  for at in start..voyage.log.size {
+    match voyage.log[at] {
+      :call(_) => break
+      :detour(visit) | :early_call(visit) => {
+        if visit.reason != reason { break }
+        sum += changes[at].amount.units
+      }
+      :skip(_) | :delay(_) => {}
+    }
+  }
+
+  Money.units(Int.of(sum) else fail Problem.too_large)
 }
 
 // An extra cost goes by its reason. A saving is shared whatever its reason, because everyone funded

@@ -77,3 +77,41 @@ test "a diversion that shortens the voyage is a shared saving, in all of its lin
   expect requests(settled) == [0, 0]
   expect totals(settled) == [700, 700]
 }
+
+test "an early call is part of a diversion even if it's at the next stop" {
+  log = [
+    detour("X", for_wave),
+    early_call("A", for_wave),
+    early_call("B", for_wave),
+    call("C"),
+    home,
+  ]
+  settled = settle(even_split(long_loop, log))
+  expect lines(settled) == [(700, to_wave), (0, to_wave), (-200, to_wave)]
+  expect requests(settled) == [0, 500]
+}
+
+test "the end of the log ends a diversion" {
+  log = [detour("A", for_wave), early_call("C", for_wave), early_call("B", for_wave)]
+  settled = settle(even_split(["B", "C"], log))
+  expect lines(settled) == [(200, to_wave), (100, to_wave), (0, to_wave)]
+  expect totals(settled) == [400, 700]
+}
+
+test "a diversion is too large only if its sum is" {
+  // Each detour adds more than half of the largest amount, and the early call takes one off again.
+  far = Int.max_value() / 1000 / 2 + 1
+  log = [detour("X", for_wave), detour("Y", for_wave), early_call("B", for_wave), call("A")]
+  var voyage = even_split(["A", "B"], log)
+  voyage.distances = Map.of_pairs([
+    ("Port", Map.of_pairs([("A", 0), ("X", far)])),
+    ("X", Map.of_pairs([("A", 0), ("Y", 0)])),
+    ("Y", Map.of_pairs([("A", far), ("B", 0)])),
+    ("A", Map.of_pairs([("B", 0)])),
+  ])
+  expect totals(settle(voyage)) == [0, Money.units(far * 1000)]
+
+  voyage.log[2] = skip("A")
+  voyage.log[3] = call("B")
+  expect settle(voyage) fails Refusal { problem: :too_large, entry: 1 }
+}
