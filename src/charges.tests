@@ -115,3 +115,11 @@ test "a diversion is too large only if its sum is" {
   voyage.log[3] = call("B")
   expect settle(voyage) fails Refusal { problem: :too_large, entry: 1 }
 }
+
+test "a refund pays for no part of a requested delay" {
+  wait_or_miles = each(delay(for_tide, 0, 1000), delay(for_tide, 100, 0))
+  settled = settle(even_split(["A"], [wait_or_miles, detour("X", for_wave), skip("A")]))
+  expect lines(settled) == [(1000, :charged("tide")), (700, to_wave), (-550, :saving)]
+  expect settled.bills.map(bill => bill.refund) == [0, 250]
+  expect totals(settled) == [1000, 450]
+}
