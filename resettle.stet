@@ -117,15 +117,22 @@ pub fn settle(trip: Voyage) -> Settlement fails Refusal {
       and result.savings.units == max(-overrun, 0)
   }
 
-  // A refund is divided in proportion to what each program was charged for its requests.
+  // A refund is divided in proportion to what each program was charged for diversions and skips.
   claim if succeeds and result.refund > 0 {
     every bill in result.bills {
       is_within_a_cent(
         bill.refund.units,
         result.refund.units,
-        bill.requested.units,
-        result.bills.sum(other => other.requested.units),
+        rules.refundable_to(trip, log, bill.program),
+        programs.sum(program => rules.refundable_to(trip, log, program.name)),
       )
+    }
+  }
+
+  // No refund pays for a delay: a bill covers the program's work and the delays that it asked for.
+  claim if succeeds {
+    every bill in result.bills {
+      bill.total.units >= bill.work.units + rules.delays_for(trip, log, bill.program)
     }
   }
 

@@ -36,6 +36,7 @@ pub data Model {
   weather: Int = 0,
   savings: Int = 0,
   requested: [Int; 3] = [0; 3],
+  requested_delays: [Int; 3] = [0; 3],
   work: [Int; 3] = [0; 3],
   log: List<Entry> = [],
   departures: List<Departure> = [],
@@ -96,6 +97,7 @@ fn Model.apply(edit self, step: Step) {
     :delay(by, miles, cents) => {
       @delay_miles += miles
       @delay_costs += cents
+      if by is some(member) { @requested_delays[Int(member)] += @forecast() - before }
       @log.push(delay(reason(by), miles, Money.units(cents)))
       by
     }
@@ -198,7 +200,8 @@ fn Model.expect_bills(self, settled: Settlement, planned: Int) {
   shares = @plan.shares.map(share => Int(share))
   left = @forecast() - @requested.sum()
   shared = apportion(max(left, 0), shares)
-  refunds = apportion(max(-left, 0), @requested)
+  refunds =
+    apportion(max(-left, 0), List.filled_by(3, at => @requested[at] - @requested_delays[at]))
   planned_work = @plan.stops.flat_map(stop => stop.1)
 
   for at, bill in settled.bills {

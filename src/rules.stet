@@ -232,6 +232,24 @@ pub spec fn requested_by(voyage: Voyage, log: [Entry], program: Str) -> Int {
     + if is_its_request { max(counted_at_last(voyage, log), 0) } else { 0 }
 }
 
+// The cost of the extra miles and the waits that this program asked for.
+pub spec fn delays_for(voyage: Voyage, log: [Entry], program: Str) -> Int {
+  claim result >= 0
+
+  entry = log.last() else return 0
+  delays_for(voyage, all_but_last(log), program)
+    + if entry is :delay(delay) and delay.reason is :request(asker) and asker == program {
+      voyage.cost_per_mile.units * delay.miles + delay.cost.units
+    } else {
+      0
+    }
+}
+
+// What the program was charged for diversions and skips.
+pub spec fn refundable_to(voyage: Voyage, log: [Entry], program: Str) -> Int {
+  requested_by(voyage, log, program) - delays_for(voyage, log, program)
+}
+
 pub spec fn lost_to_weather(voyage: Voyage, log: [Entry]) -> Int {
   claim result >= 0
 
