@@ -23,11 +23,7 @@
   skipped, everyone pays for the way there. The other choice is to price it on the track as sailed.
 - **May a bill be negative?** By the rule above, skips can save more than all of the shared costs,
   and programs would then profit from someone else's detour. So that excess is refunded to the
-  programs that paid for requests, in proportion to their charges.
-- **Who should get that refund?** Every request counts, even a wait that no skip made cheaper. Say
-  that one program asks for a wait of 1,000, and another is charged 600 for a detour, on a voyage
-  whose sailing ends up costing 400. They pay 875 and 525, so the second pays for some of the wait.
-  The other choice is to refund only those who were charged for miles that were never sailed.
+  programs that paid for diversions and skips, in proportion to those charges.
 - **Are there other reasons?** Only weather and one program's request are known. A breakdown has to
   be logged as weather, which shares its cost. Two programs can't ask for a detour together.
 
@@ -42,6 +38,7 @@
 6. Whatever a program paid beyond its bill comes back as credit, and nothing else does.
 7. The itemized departures, and the figures in the printed report, add up to the bills.
 8. A voyage is refused only if something is wrong with it, or its totals don't fit in 64 bits.
+9. No refund pays for a delay. A program's bill is never less than its work and its requested delays.
 
 ## Other rules
 

@@ -71,8 +71,8 @@ A reason is `"weather"` or `{"request": "PROGRAM"}`. A call that lists no work i
 - An extra cost goes to the program that requested it, or is shared if the reason was weather. A
   saving is shared, whatever its reason. So is the planned sailing.
 - Each program pays for the work that the log says was done for it.
-- If savings exceed all of the shared costs, the rest is refunded to the programs that were charged
-  for requests.
+- If savings exceed all of the shared costs, the rest is refunded, in proportion to what each program
+  was charged for diversions and skips. Its requested delays count for nothing in that.
 - A program's credit is whatever it paid beyond its final bill.
 
 [NOTES.md](NOTES.md) has the questions that the spec left open, and the finer rules.

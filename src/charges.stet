@@ -10,6 +10,7 @@ pub data Charges {
   weather: Money = 0,
   savings: Money = 0,
   requested: List<Money>,
+  refundable: List<Money>,  // the part of `requested` that's for diversions and skips
   departures: List<Departure> = [],
   diversion: Diversion? = none,  // the one that's under way
 }
@@ -69,7 +70,11 @@ pub fn assign_changes(voyage: Voyage, changes: [Change]) -> Charges {
   claim succeeds or fails Refusal { problem: :too_large, .. }
   claim if rules.always_fits(voyage) { succeeds }
 
-  var charges = Charges { requested: no_charges(voyage.programs) }
+  var charges = Charges {
+    requested: no_charges(voyage.programs),
+    refundable: no_charges(voyage.programs),
+  }
+
   for at in 0..voyage.log.size {
     invariant charges.follow(voyage, voyage.log[..at]) and charges.balance(voyage, voyage.log[..at])
     invariant charges.are_itemized(voyage, voyage.log[..at])
@@ -100,7 +105,8 @@ fn Charges.post(edit self, voyage: Voyage, changes: [Change], at: Size) {
       return
     }
     :detour(visit) | :early_call(visit) => @divert(voyage, changes, at, visit.reason)
-    :skip(_) | :delay(_) => @assign(voyage.programs, change.asker, change.amount)
+    :skip(_) => @assign(voyage.programs, change.asker, change.amount)
+    :delay(_) => @assign(voyage.programs, change.asker, change.amount, is_refundable: false)
   }
 
   @departures.push(Departure { entry: at + 1, miles: change.miles, amount: change.amount, outcome })
@@ -140,12 +146,19 @@ fn diversion_amount(voyage: Voyage, changes: [Change], start: Size, reason: Reas
 
 // An extra cost goes by its reason. A saving is shared whatever its reason, because everyone funded
 // the miles that it saved.
-fn Charges.assign(edit self, programs: [Program], asker: Size?, amount: Money) -> Outcome {
+fn Charges.assign(
+  edit self,
+  programs: [Program],
+  asker: Size?,
+  amount: Money,
+  is_refundable: Bool = true,
+) -> Outcome {
   if amount < 0 {
     @savings = minus(@savings, amount)
     :saving
   } else if asker is some(payer) {
     @requested[payer] = plus(@requested[payer], amount)
+    if is_refundable { @refundable[payer] = plus(@refundable[payer], amount) }
     :charged(programs[payer].name)
   } else {
     @weather = plus(@weather, amount)

@@ -6,6 +6,7 @@ const short_loop: [Str] = ["A", "B", "C", "Port"]
 const long_loop: [Str] = ["A", "C", "B", "Port"]
 const for_tide: Reason = :request("tide")
 const for_wave: Reason = :request("wave")
+const to_tide: Outcome = :charged("tide")
 const to_wave: Outcome = :charged("wave")
 
 fn lines(settled: Settlement) -> List<(Money, Outcome)> {
@@ -119,7 +120,18 @@ test "a diversion is too large only if its sum is" {
 test "a refund pays for no part of a requested delay" {
   wait_or_miles = each(delay(for_tide, 0, 1000), delay(for_tide, 100, 0))
   settled = settle(even_split(["A"], [wait_or_miles, detour("X", for_wave), skip("A")]))
-  expect lines(settled) == [(1000, :charged("tide")), (700, to_wave), (-550, :saving)]
+  expect lines(settled) == [(1000, to_tide), (700, to_wave), (-550, :saving)]
   expect settled.bills.map(bill => bill.refund) == [0, 250]
   expect totals(settled) == [1000, 450]
+}
+
+test "a refund is divided by the charges for diversions and for skips" {
+  log = [detour("X", for_wave), delay(for_wave, 0, 500), skip("A", for_tide), skip("B")]
+  var voyage = even_split(["A", "B"], log)
+
+  // It's now 30 miles shorter to go from X to B by way of A.
+  voyage.distances["B"]["X"] = 125
+  settled = settle(voyage)
+  expect lines(settled) == [(700, to_wave), (500, to_wave), (300, to_tide), (-1250, :saving)]
+  expect settled.bills.map(bill => bill.refund) == [165, 385]
 }

@@ -68,7 +68,7 @@ pub fn work_out(voyage: Voyage) -> Settlement {
     charges.requested,
     ledger.work,
     split(shared, shares),
-    split_refund(refund, charges.requested),
+    split_refund(refund, charges.refundable),
     agreed,
   )
 
@@ -151,20 +151,20 @@ fn write_bills(
   bills
 }
 
-fn split_refund(refund: Cost, requested: [Money]) -> List<Money> {
-  proved require every charge in requested { charge >= 0 }
-  proved require refund.units <= cents(requested)
+fn split_refund(refund: Cost, refundable: [Money]) -> List<Money> {
+  proved require every charge in refundable { charge >= 0 }
+  proved require refund.units <= cents(refundable)
 
-  claim result.size == requested.size and cents(result) == refund.units
-  claim every i in 0..requested.size { 0 <= result[i] <= requested[i] }
+  claim result.size == refundable.size and cents(result) == refund.units
+  claim every i in 0..refundable.size { 0 <= result[i] <= refundable[i] }
   claim if refund > 0 {
-    every i in 0..requested.size {
-      is_within_a_cent(result[i].units, refund.units, requested[i].units, cents(requested))
+    every i in 0..refundable.size {
+      is_within_a_cent(result[i].units, refund.units, refundable[i].units, cents(refundable))
     }
   }
 
-  if refund == 0 { return List.filled(requested.size, Money(0)) }
-  split(refund, requested.map(charge => charge.units))
+  if refund == 0 { return List.filled(refundable.size, Money(0)) }
+  split(refund, refundable.map(charge => charge.units))
 }
 
 // Adds each program's planned work to its part of the planned sailing.
