@@ -1,6 +1,7 @@
 // These tests run the real main on a simulated machine.
 import server/scenarios { CommandResult, run_command, start_command }
 import ./problems { Refusal }
+import ./samples { call, detour, even_split }
 
 const spring: Str = embed "../examples/spring.json"
 const spring_report: Str = embed "../examples/spring.txt"
@@ -72,6 +73,15 @@ test "a bad voyage is refused, with where and why" with scenarios {
     expect run_spring_with(`"miles"`, `"mile"`)
       == refused(`"log[2].mile": line 30: mile isn't allowed here. Did you mean miles?`)
   })
+}
+
+test "a refusal shows a stray space in a name" with scenarios {
+  (entry, message) = each(
+    (detour("X", :request("wave ")), `log entry 1: no program is named "wave "`),
+    (call("B"), `log entry 1: the next stop is "A", so going to "B" needs a reason`),
+  )
+  input = json.encode(even_split(["A", "B", "C", "Port"], [entry]))
+  with_tool(() => { expect run_command("", input) == refused(message) })
 }
 
 test "nothing that decides who pays, or how much, is guessed if it's left out" with scenarios {
