@@ -10,3 +10,18 @@ test message {
   :not_ahead("B")           => "B isn't one of the stops that are left"
   :unfinished("Port")       => "the log ends without a call or a skip for Port"
 }
+
+fn names_in(problem: Problem) -> List<Text> {
+  match problem {
+    :too_large | :no_shares => []
+    :repeated_program(name) | :unknown_program(name) | :not_ahead(name) | :unfinished(name) => [
+      name,
+    ]
+    :no_distance(one, other) | :not_next(one, other) => [one, other]
+  }
+}
+
+test "any refusal has each of its names, exactly, between double quotes" (refusal: Refusal) {
+  words: Text = "{refusal}"
+  for name in names_in(refusal.problem) { expect words.contains("\"{name}\"") }
+}
