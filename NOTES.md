@@ -56,4 +56,6 @@
 - The table needs every leg of the route as it stood at any time, even one that was never sailed. A
   missing distance is refused, and never guessed. A place is always 0 miles from itself.
 - Names have to match exactly, and an unknown JSON field is refused.
+- A refusal puts each name of a program or a place between double quotes, and doesn't escape a quote
+  inside one. If the name is part of a JSON path, the quotes go round the whole path.
 - Log entries count from 1, except in a JSON path such as `log[2].miles`, which counts from 0.

@@ -61,7 +61,7 @@ test "the settlement can be printed as JSON" with scenarios {
 test "a bad voyage is refused, with where and why" with scenarios {
   with_tool(() => {
     expect run_spring_with(`"T9": 190`, `"T8": 190`)
-      == refused("log entry 2: the table has no distance from T1 to T9")
+      == refused(`log entry 2: the table has no distance from "T1" to "T9"`)
     expect run_spring_with(`"T1": 210`, `"T1": 210, "T1": 5`)
       == refused(`"distances.Kodiak.T1": appears twice`)
     expect run_spring_with(`"share": 30`, `"share": -1`)

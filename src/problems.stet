@@ -26,12 +26,16 @@ Problem is Shown {
     match self {
       :too_large => "the amounts or distances are too large to add up"
       :no_shares => "at least one program needs a share above 0"
-      :repeated_program(name) => "two programs are named {name}"
-      :unknown_program(name) => "no program is named {name}"
-      :no_distance(from, to) => "the table has no distance from {from} to {to}"
-      :not_next(place, next) => "the next stop is {next}, so going to {place} needs a reason"
-      :not_ahead(place) => "{place} isn't one of the stops that are left"
-      :unfinished(next) => "the log ends without a call or a skip for {next}"
+      :repeated_program(name) => "two programs are named {quoted(name)}"
+      :unknown_program(name) => "no program is named {quoted(name)}"
+      :no_distance(from, to) => "the table has no distance from {quoted(from)} to {quoted(to)}"
+      :not_next(place, next) =>
+        "the next stop is {quoted(next)}, so going to {quoted(place)} needs a reason"
+      :not_ahead(place) => "{quoted(place)} isn't one of the stops that are left"
+      :unfinished(next) => "the log ends without a call or a skip for {quoted(next)}"
     }
   }
 }
+
+// The quotes show any space at either end of a name.
+fn quoted(name: Str) -> Text { "\"{name}\"" }
