@@ -2,30 +2,10 @@
 
 ## Open questions about the spec
 
-- **May work be billed on a detour to a station whose stop was skipped?** It is, whether the detour
-  came before the skip or after it, since the ship went there and did the work. Rule 3 is taken to be
-  about the stop that was given up. A call or an early call for that stop is refused. The other
-  choice is to refuse such a log, since unbilled work would break rule 1. Then a return to a station
-  that a storm had closed couldn't be charged as a detour to whoever asked for it.
 - **Is an early call at the next stop a call in turn?** It's taken to be what the log says it is. So
   it has a reason, is listed at 0.00, and carries on a diversion for that reason. Only a `call` is a
   call in turn. The other choice is to end the diversion there, which changes a bill if the entries
   before it added miles and the ones after it took them off.
-- **What is the ship's cost?** The spec gives no invoice, so it's what the log adds up to: the miles
-  sailed at an agreed price per mile, the work done, and the cost of each delay.
-- **What is a credit?** It's taken to be what a program paid ahead, less its final bill. A program
-  whose station was skipped gets no compensation beyond that.
-- **Who gets the saving on a skipped stop?** Everyone funded the sailing, so everyone shares the
-  miles saved. The work that wasn't done is saved by the program that would have paid for it.
-- **When is "as it then stood"?** It's when the ship turns aside, since the log doesn't say when a
-  request was made. A later skip doesn't change the charge, even if it cancels the leg back. So a
-  detour to a spot beside the next stop costs its program almost nothing, and if that stop is then
-  skipped, everyone pays for the way there. The other choice is to price it on the track as sailed.
-- **May a bill be negative?** By the rule above, skips can save more than all of the shared costs,
-  and programs would then profit from someone else's detour. So that excess is refunded to the
-  programs that paid for diversions and skips, in proportion to those charges.
-- **Are there other reasons?** Only weather and one program's request are known. A breakdown has to
-  be logged as weather, which shares its cost. Two programs can't ask for a detour together.
 
 ## Rules that must always hold
 
@@ -41,6 +21,22 @@
 9. No refund pays for a delay. A program's bill is never less than its work and its requested delays.
 
 ## Other rules
+
+The owner has decided these:
+
+- Work on a detour is billed, even at a station whose stop was skipped, before the detour or after
+  it. Rule 3 is about the stop that was given up, and a call or an early call for that is refused.
+- "As it then stood" is when the ship turns aside. A later skip doesn't change a charge, even if it
+  cancels the leg back.
+- The ship's cost is what the log adds up to: the miles sailed at the agreed price, the work done,
+  and the cost of each delay.
+- A credit is only an overpayment. A program whose station was skipped gets nothing beyond that.
+- Everyone shares the miles that a skip saves. The work that wasn't done is saved by the program that
+  would have paid for it.
+- No bill is negative, so savings beyond all of the shared costs are refunded.
+- The only reasons are weather and one program's request. A breakdown has to be logged as weather.
+
+These are the program's own choices:
 
 - A spare cent goes to the program whose share rounding cut the most, and on a tie to the one listed
   first.

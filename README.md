@@ -75,7 +75,7 @@ A reason is `"weather"` or `{"request": "PROGRAM"}`. A call that lists no work i
   was charged for diversions and skips. Its requested delays count for nothing in that.
 - A program's credit is whatever it paid beyond its final bill.
 
-[NOTES.md](NOTES.md) has the questions that the spec left open, and the finer rules.
+[NOTES.md](NOTES.md) has what the spec left open, what its owner has decided, and the finer rules.
 
 ## The library
 
