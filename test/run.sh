@@ -1,5 +1,5 @@
 #!/bin/sh
-# Runs the built program, $PROGRAM, on a voyage that's far longer than any real one.
+# Runs the built program, $PROGRAM, on voyages that are far longer than any real one.
 set -eu
 
 # The plan has 30,000 stations, each 10 miles from the last. Of every three, the ship calls at the
@@ -38,3 +38,26 @@ head -c 1000 voyage.json | "$PROGRAM" > out 2> err || code=$?
 [ "$code" = 1 ]
 [ ! -s out ]
 grep -q 'must be JSON' err
+
+# One diversion of 60,000 entries, with a wait of 1.00 after each. The ship shuttles between X and Y,
+# which adds 5 miles and takes 3 off in turn.
+python3 - > shuttle.json <<'PYTHON'
+import json
+
+log = []
+for place in ["X", "Y"] * 30_000:
+    log += [
+        {"event": "detour", "place": place, "reason": {"request": "wave"}},
+        {"event": "delay", "reason": {"request": "tide"}, "cost": 1},
+    ]
+print(json.dumps({
+    "cost_per_mile": 1, "programs": [{"name": "tide", "share": 1}, {"name": "wave", "share": 1}],
+    "start": "Y", "stops": [{"place": "A"}], "distances": {"X": {"Y": 1, "A": 14}, "Y": {"A": 10}},
+    "log": log + [{"event": "skip", "place": "A", "reason": "weather"}],
+}))
+PYTHON
+
+"$PROGRAM" shuttle.json | tr -s ' ' > report
+[ "$(grep -c 'detour to Y (for wave) -3 -3.00 charge to wave$' report)" = 30000 ]
+grep -qx 'tide 0.00 60,000.00 0.00 0.00 60,000.00 5.00 59,995.00 0.00' report
+grep -qx 'wave 0.00 60,000.00 0.00 0.00 60,000.00 5.00 59,995.00 0.00' report
