@@ -3,6 +3,7 @@ pub module
 
 import ./src/charges
 import ./src/distances
+import ./src/lemmas
 import ./src/money { is_within_a_cent }
 import ./src/problems
 import ./src/rules
@@ -115,6 +116,8 @@ pub fn settle(trip: Voyage) -> Settlement fails Refusal {
     overrun = rules.cost_behind(trip, log) - result.planned.units
     result.weather.units + result.bills.sum(bill => bill.requested.units) == max(overrun, 0)
       and result.savings.units == max(-overrun, 0)
+  } by {
+    lemmas.one_stray_is_one_diversion(trip, log)
   }
 
   // A refund is divided in proportion to what each program was charged for diversions and skips.

@@ -1,5 +1,6 @@
 // Decides who bears each departure from the plan, once the whole log has been measured.
 import ./ledger { Change, no_charges }
+import ./lemmas
 import ./money { Money, cents, minus, plus }
 import ./problems { Problem, Refusal }
 import ./rules
@@ -34,32 +35,51 @@ pub spec fn Charges.follow(self, voyage: Voyage, log: [Entry]) -> Bool {
   @weather.units == rules.lost_to_weather(voyage, log)
     and @savings.units == rules.saved(voyage, log)
     and @requested.size == voyage.programs.size
-    and every i, program in voyage.programs {
+    and @refundable.size == voyage.programs.size
+    and (every i, program in voyage.programs {
       @requested[i].units == rules.requested_by(voyage, log, program.name)
+        and @refundable[i].units == rules.refundable_to(voyage, log, program.name)
+        and @refundable[i] >= 0
+    })
+    and if @diversion is some(current) {
+      rules.diverted_for(log) == current.reason
+        and rules.is_outcome_of(
+          current.outcome,
+          current.reason,
+          rules.latest_diversion(voyage, log),
+        )
+    } else {
+      rules.diverted_for(log) is none
     }
 }
 
-// Whether every cent of the voyage, both sailed and still ahead, is assigned to someone.
+// Whether every extra cent is assigned to someone, and all that can't be refunded was really spent.
 pub spec fn Charges.balance(self, voyage: Voyage, log: [Entry]) -> Bool {
-  @weather.units + cents(@requested) == rules.extra_costs(voyage, log)
-    and rules.cost_behind(voyage, log) + rules.cost_ahead(voyage, log)
-      == rules.cost_ahead(voyage, []) + @weather.units - @savings.units + cents(@requested)
+  @weather.units + cents(@requested) == rules.net_extra_costs(voyage, log)
+    and cents(@requested) - cents(@refundable) <= rules.cost_behind(voyage, log)
 }
 
-// Whether the departures are the log's, and add up to the charges.
+// Whether the departures are the log's, and will add up to the charges once the diversion ends.
 pub spec fn Charges.are_itemized(self, voyage: Voyage, log: [Entry]) -> Bool {
+  outcome = @diversion?.outcome
+  rest = rules.still_to_come(voyage, log)
   rules.itemizes(@departures, voyage, log)
-    and @weather.units == rules.listed_losses(@departures)
-    and @savings.units == rules.listed_savings(@departures)
+    and @weather.units
+      == rules.listed_losses(@departures) + (if outcome is some(:weather_loss) { rest } else { 0 })
+    and @savings.units
+      == rules.listed_savings(@departures) - (if outcome is some(:saving) { rest } else { 0 })
     and @requested.size == voyage.programs.size
     and every i, program in voyage.programs {
-      @requested[i].units == rules.listed_charges(@departures, program.name)
+      is_its_own = outcome is some(:charged(payer)) and payer == program.name
+      @requested[i].units
+        == rules.listed_charges(@departures, program.name) + (if is_its_own { rest } else { 0 })
     }
 }
 
 pub fn assign_changes(voyage: Voyage, changes: [Change]) -> Charges {
   proved require has_distinct_names(voyage.programs)
   proved require rules.measures(changes, voyage, voyage.log)
+  proved require rules.is_sound_so_far(voyage, voyage.log)
 
   claim if succeeds {
     result.follow(voyage, voyage.log)
@@ -68,7 +88,7 @@ pub fn assign_changes(voyage: Voyage, changes: [Change]) -> Charges {
   }
 
   claim succeeds or fails Refusal { problem: :too_large, .. }
-  claim if rules.always_fits(voyage) { succeeds }
+  claim if rules.totals_fit(voyage, voyage.log) { succeeds }
 
   var charges = Charges {
     requested: no_charges(voyage.programs),
@@ -79,6 +99,7 @@ pub fn assign_changes(voyage: Voyage, changes: [Change]) -> Charges {
     invariant charges.follow(voyage, voyage.log[..at]) and charges.balance(voyage, voyage.log[..at])
     invariant charges.are_itemized(voyage, voyage.log[..at])
 
+    proof lemmas.totals_only_grow(voyage, voyage.log, at + 1)
     charges.post(voyage, changes, at) catch problem { fail Refusal { problem, entry: at + 1 } }
   }
 
@@ -89,6 +110,7 @@ pub fn assign_changes(voyage: Voyage, changes: [Change]) -> Charges {
 fn Charges.post(edit self, voyage: Voyage, changes: [Change], at: Size) {
   proved require at < voyage.log.size and has_distinct_names(voyage.programs)
   proved require rules.measures(changes, voyage, voyage.log)
+  proved require rules.is_sound_so_far(voyage, voyage.log)
   proved require @follow(voyage, voyage.log[..at]) and @balance(voyage, voyage.log[..at])
   proved require @are_itemized(voyage, voyage.log[..at])
 
@@ -96,8 +118,15 @@ fn Charges.post(edit self, voyage: Voyage, changes: [Change], at: Size) {
   claim if succeeds { @balance(voyage, voyage.log[..at + 1]) }
   claim if succeeds { @are_itemized(voyage, voyage.log[..at + 1]) }
   claim succeeds or fails :too_large
-  claim if rules.always_fits(voyage) { succeeds }
+  claim if rules.totals_fit(voyage, voyage.log[..at + 1]) { succeeds }
 
+  spec before = voyage.log[..at]
+  spec after = voyage.log[..at + 1]
+  prove after[..at] == before
+  proof rules.stays_sound_when_cut(voyage, voyage.log, at + 1)
+  proof lemmas.is_counted_once(voyage, at)
+  prove rules.measures_last(changes[at], voyage, after)
+  prove @requested.all(charge => charge >= 0)
   change = changes[at]
   outcome = match voyage.log[at] {
     :call(_) => {
@@ -120,6 +149,8 @@ fn Charges.divert(
   at: Size,
   reason: Reason,
 ) -> Outcome {
+  proved require at < voyage.log.size and rules.measures(changes, voyage, voyage.log)
+
   if @diversion is some(current) and current.reason == reason { return current.outcome }
   amount = diversion_amount(voyage, changes, at, reason)
   outcome = @assign(voyage.programs, changes[at].asker, amount)
@@ -129,8 +160,21 @@ fn Charges.divert(
 
 // Adds up the diversion that starts at this position.
 fn diversion_amount(voyage: Voyage, changes: [Change], start: Size, reason: Reason) -> Money {
+  proved require start < voyage.log.size and rules.measures(changes, voyage, voyage.log)
+
+  spec whole = rules.diversion_from(voyage, start, reason)
+
+  claim if Int.min_value() <= whole <= Int.max_value() {
+    succeeds and result.units == whole
+  } else {
+    fails :too_large
+  }
+
   var sum: i128 = 0  // Only the whole diversion has to fit in 64 bits.
   for at in start..voyage.log.size {
+    invariant sum + rules.diversion_from(voyage, at, reason) == whole
+    invariant at * Int.min_value() <= sum <= at * Int.max_value()
+
     match voyage.log[at] {
       :call(_) => break
       :detour(visit) | :early_call(visit) => {

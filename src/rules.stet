@@ -183,6 +183,11 @@ pub spec fn diversion_from(voyage: Voyage, at: Int, reason: Reason) -> Int {
   }
 }
 
+// What the diversion that's under way has yet to add.
+pub spec fn still_to_come(voyage: Voyage, log: [Entry]) -> Int {
+  if diverted_for(log) is some(reason) { diversion_from(voyage, log.size, reason) } else { 0 }
+}
+
 // What the last entry brings to be settled. A diversion counts once, in full, where it starts.
 pub spec fn counted_at_last(voyage: Voyage, log: [Entry]) -> Int {
   entry = log.last() else return 0
@@ -262,9 +267,18 @@ pub spec fn lost_to_weather(voyage: Voyage, log: [Entry]) -> Int {
 // within a diversion.
 pub spec fn extra_costs(voyage: Voyage, log: [Entry]) -> Int {
   claim result >= 0
+  claim cost_behind(voyage, log) + cost_ahead(voyage, log) <= cost_ahead(voyage, []) + result
 
   if log.is_empty() { return 0 }
   extra_costs(voyage, all_but_last(log)) + max(added_by_last(voyage, log), 0)
+}
+
+// The weather losses and everyone's requests together.
+pub spec fn net_extra_costs(voyage: Voyage, log: [Entry]) -> Int {
+  claim result >= 0
+
+  if log.is_empty() { return 0 }
+  net_extra_costs(voyage, all_but_last(log)) + max(counted_at_last(voyage, log), 0)
 }
 
 pub spec fn saved(voyage: Voyage, log: [Entry]) -> Int {
@@ -408,6 +422,10 @@ pub spec fn fits(voyage: Voyage, log: [Entry]) -> Bool {
   plan = cost_ahead(voyage, []) + cost_of(work_planned(voyage.stops))
   miles_in_all(voyage, log) <= Int.max_value()
     and plan + extra_costs(voyage, log) + cost_of(work_done(log)) <= Int.max_value()
+}
+
+pub spec fn totals_fit(voyage: Voyage, log: [Entry]) -> Bool {
+  net_extra_costs(voyage, log) <= Int.max_value() and saved(voyage, log) <= Int.max_value()
 }
 
 pub spec fn always_fits(voyage: Voyage) -> Bool {

@@ -2,6 +2,7 @@
 import json { Json }
 import ./charges { Departure, assign_changes }
 import ./ledger { charge_jobs, no_charges, replay }
+import ./lemmas
 import ./money { Cost, Money, cents, is_within_a_cent, minus, plus, split, times }
 import ./rules
 import ./voyage { Program, Voyage, check_programs, has_distinct_names }
@@ -42,10 +43,15 @@ pub fn work_out(voyage: Voyage) -> Settlement {
   planned = times(voyage.cost_per_mile, voyage.agreed_route().length(voyage.distances))
   agreed = agreed_amounts(voyage, split(planned, shares))
   ledger = replay(voyage)
+  prove voyage.log[..voyage.log.size] == voyage.log and rules.still_to_come(voyage, voyage.log) == 0
+  proof lemmas.netting_adds_nothing(voyage, voyage.log.size)
   charges = assign_changes(voyage, ledger.changes)
   prove voyage.log[..voyage.log.size] == voyage.log and voyage.log[..0] == []
   prove charges.requested.all(charge => charge >= 0)
   prove cents(charges.requested) >= 0
+  prove charges.refundable.all(charge => charge >= 0)
+  prove cents(charges.refundable)
+    == voyage.programs.sum(program => rules.refundable_to(voyage, voyage.log, program.name))
   prove if rules.always_fits(voyage) { planned.units + charges.weather.units <= Int.max_value() }
 
   // If this were shared when it's negative, programs would profit from other programs' detours.
