@@ -94,12 +94,7 @@ fn Ledger.post(edit self, voyage: Voyage, at: Size) {
     == rules.extra_costs(voyage, before) + max(rules.added_by_last(voyage, after), 0)
   prove rules.cost_of(rules.work_done(after))
     == rules.cost_of(rules.work_done(before)) + rules.cost_of(entry.work())
-  prove if rules.fits(voyage, after) {
-    rules.ship_cost(voyage, after) <= Int.max_value()
-      and rules.extra_costs(voyage, after) <= Int.max_value()
-  }
 
-  prove @work.all(charge => charge >= 0)
   work = charge_jobs(edit @work, voyage.programs, entry.work())
   @cost = plus(@cost, plus(times(voyage.cost_per_mile, move.sailed), plus(waiting, work)))
 

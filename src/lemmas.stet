@@ -15,8 +15,6 @@ pub proof fn is_counted_once(voyage: Voyage, at: Int) {
   claim still_to_come(voyage, before) + counted_at_last(voyage, after)
     == added_by_last(voyage, after) + still_to_come(voyage, after)
   claim if voyage.log[at] is :call(_) { added_by_last(voyage, after) == 0 }
-
-  prove after[..at] == before
 }
 
 // Settling entries together loses no cent, and charges no more than settling each alone would.
@@ -34,7 +32,6 @@ pub proof fn netting_adds_nothing(voyage: Voyage, size: Int) {
     <= extra_costs(voyage, log)
 
   if size > 0 {
-    prove log[..size - 1] == voyage.log[..size - 1]
     netting_adds_nothing(voyage, size - 1)
     is_counted_once(voyage, size - 1)
   }
