@@ -54,4 +54,5 @@ These are the program's own choices:
 - Names have to match exactly, and an unknown JSON field is refused.
 - A refusal puts each name of a program or a place between double quotes, and doesn't escape a quote
   inside one. If the name is part of a JSON path, the quotes go round the whole path.
+- If a diversion's sum is too large to settle, the refusal names its first entry.
 - Log entries count from 1, except in a JSON path such as `log[2].miles`, which counts from 0.

@@ -109,9 +109,13 @@ command use. Most of their terms are in src/rules.stet.
 - The final bills add up to the ship's cost, to the cent. That cost is the log's miles at the agreed
   price, plus its delays and work. A bill is the program's part of the shared costs, plus its
   requests and its work, less its refund.
-- The requests on a program's bill are exactly the extra cost of its own, each against the route as
-  it then stood. Another program's request can still move its bill, by changing what a later
-  departure adds or saves, or how a refund is divided.
+- The requests on a program's bill are exactly what each of its own diversions, skips and delays
+  added, with nothing for one that added nothing or saved. A diversion counts as a whole, and each
+  entry is measured against the route as it then stood. Another program's request can still move its
+  bill, by ending its diversion, by changing what a later departure adds or saves, or through a refund.
+- If the ship kept to its plan but for one unbroken run of detours and early calls for one reason,
+  the requests and weather losses come to just what the sailing went over its plan. The savings are
+  just what it came in under.
 - Each agreed stop was made or skipped, and never both. A program pays for just the work that was
   logged for it where the ship stopped. So it pays for none at a skipped stop, and can only pay for
   work at that place if the log has a detour there, or the route has another stop there.
@@ -123,8 +127,8 @@ command use. Most of their terms are in src/rules.stet.
   exactly the part that was agreed.
 - The agreed amounts add up to the planned sailing and the planned work, to the cent.
 - There's a refund only when there are no shared costs left. It's divided in proportion to the
-  charges for requests, to within a cent, and nobody gets back more than it was charged.
-- No bill is negative.
+  charges for diversions and skips, to within a cent, and nobody gets back more than it was charged.
+- A bill is never less than the program's work and its requested delays, so none is negative.
 - What a program paid, plus what's due, less its credit, is its bill. It never both owes and has credit.
 
 **Proved of which voyages are settled.** A voyage is *sound* if:
@@ -137,9 +141,10 @@ command use. Most of their terms are in src/rules.stet.
 
 Every other voyage is refused, so a missing distance never counts as 0 miles. A sound one is settled
 if its totals fit in 64 bits: the voyage's length in miles at every point, and in cents the planned
-sailing, the planned work, the extra costs and the logged work, all added together. Beyond that it's
-either settled by the same rules or refused as too large, which is found at run time. If any other
-refusal names a log entry, that's the first entry that's wrong. `settle` never panics.
+sailing, the planned work, the logged work and every entry's amount that's above zero, all added
+together. Beyond that it's either settled by the same rules or refused as too large, which is found
+at run time. If any other refusal names a log entry, that's the first entry that's wrong. `settle`
+never panics.
 
 **Where the proofs stop.** They start from a `Voyage` and end at a `Settlement` or a `Refusal`. They
 assume the claims of Stet's standard library, and that memory and time don't run out. Negative money,
@@ -149,4 +154,4 @@ with one is stopped by a panic before it reaches `settle`.
 **Only tested:** which problem a refusal names, its words, and that it names an entry when there is
 one; who gets a spare cent; reading and writing JSON; the printed report; and the command's exit
 codes. Generated voyages are compared with a slow model, and their reports are read back and added
-up. A script settles a voyage of 30,000 stations.
+up. A script settles a voyage of 30,000 stations, and a diversion of 60,000 entries.
