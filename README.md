@@ -112,7 +112,8 @@ command use. Most of their terms are in src/rules.stet.
 - The requests on a program's bill are exactly what each of its own diversions, skips and delays
   added, with nothing for one that added nothing or saved. A diversion counts as a whole, and each
   entry is measured against the route as it then stood. Another program's request can still move its
-  bill, by ending its diversion, by changing what a later departure adds or saves, or through a refund.
+  bill, by ending its diversion, by changing what a later departure adds or saves, or through a
+  refund.
 - If the ship kept to its plan but for one unbroken run of detours and early calls for one reason,
   the requests and weather losses come to just what the sailing went over its plan. The savings are
   just what it came in under.
