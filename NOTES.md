@@ -2,23 +2,28 @@
 
 ## Open questions about the spec
 
-- **Is an early call at the next stop a call in turn?** It's taken to be what the log says it is. So
-  it has a reason, is listed at 0.00, and carries on a diversion for that reason. Only a `call` is a
-  call in turn. The other choice is to end the diversion there, which changes a bill if the entries
-  before it added miles and the ones after it took them off.
+- **Should a work line be charged if the ship both skipped its place and stopped there?** That takes
+  a detour, or a route that stops there twice. A line names a place and not a visit, so the ticket's
+  rule is followed to the letter. If the log has any work there for the program, even of 0.00, it
+  pays all of its lines there, though one might be for the stop that was given up. If not, they're
+  all disputed, as is work at the start if the return to that port was skipped.
 
 ## Rules that must always hold
 
-1. The final bills add up to the ship's cost, to the cent.
+1. The final bills add up to the ship's cost, to the cent. With an invoice, that's the sum of its
+   undisputed lines.
 2. A program is charged for each diversion that it asked for just what the whole diversion added, and
    nothing if it added nothing. Each entry is measured against the route as it then stood.
-3. A program never pays for work at a station that was skipped.
+3. A program never pays for work at a station that was skipped, even if it's on the invoice.
 4. Weather losses and savings are shared by the agreed shares, and rounding moves less than a cent.
 5. Nobody makes money from the voyage: no bill is negative.
 6. Whatever a program paid beyond its bill comes back as credit, and nothing else does.
 7. The itemized departures, and the figures in the printed report, add up to the bills.
-8. A voyage is refused only if something is wrong with it, or its totals don't fit in 64 bits.
-9. No refund pays for a delay. A program's bill is never less than its work and its requested delays.
+8. A voyage is refused only if something is wrong with it or its invoice, or its totals don't fit in
+   64 bits.
+9. No refund or adjustment pays for a delay. A program's bill is never less than its work, its fees
+   and its requested delays.
+10. An invoice of ship lines alone that comes to the log's cost changes no bill.
 
 ## Other rules
 
@@ -28,8 +33,10 @@ The owner has decided these:
   it. Rule 3 is about the stop that was given up, and a call or an early call for that is refused.
 - "As it then stood" is when the ship turns aside. A later skip doesn't change a charge, even if it
   cancels the leg back.
-- The ship's cost is what the log adds up to: the miles sailed at the agreed price, the work done,
-  and the cost of each delay.
+- The log's cost is the miles sailed at the agreed price, the work done, and the cost of each delay.
+  Without an invoice, that's the ship's cost.
+- An early call at the next stop is what the log says it is. So it has a reason, is listed at 0.00,
+  and carries on a diversion for that reason. Only a `call` is a call in turn.
 - A credit is only an overpayment. A program whose station was skipped gets nothing beyond that.
 - Everyone shares the miles that a skip saves. The work that wasn't done is saved by the program that
   would have paid for it.
@@ -40,7 +47,8 @@ These are the program's own choices:
 
 - A spare cent goes to the program whose share rounding cut the most, and on a tie to the one listed
   first.
-- A program may have a share of 0, and then pays only for its own requests and work.
+- A program may have a share of 0, and then pays only for its own requests and work, and the fees
+  and the part of an adjustment that go with those requests.
 - Any program may request a skip, even of another program's station.
 - If the route stops at a place twice, a skip or an early call takes the next of those stops.
 - A detour to a place that's still ahead is an extra visit, and the planned stop stays on the route.
@@ -55,4 +63,10 @@ These are the program's own choices:
 - A refusal puts each name of a program or a place between double quotes, and doesn't escape a quote
   inside one. If the name is part of a JSON path, the quotes go round the whole path.
 - If a diversion's sum is too large to settle, the refusal names its first entry.
-- Log entries count from 1, except in a JSON path such as `log[2].miles`, which counts from 0.
+- Log entries and invoice lines count from 1, except in a JSON path such as `log[2].miles`, which
+  counts from 0.
+- An `invoice` of null is the same as none.
+- A work line that names both an unknown program and an unknown place is refused for the program.
+- An invoice is refused as too large after it's checked for a wrong line and for a ship line, and
+  before it's checked for being too low. Only whole totals have to fit, so the order of the lines
+  doesn't matter.
