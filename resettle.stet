@@ -3,6 +3,7 @@ pub module
 
 import ./src/charges
 import ./src/distances
+import ./src/invoice
 import ./src/lemmas
 import ./src/money { is_within_a_cent }
 import ./src/problems
@@ -21,6 +22,8 @@ pub type Visit = voyage.Visit
 pub type Skip = voyage.Skip
 pub type Delay = voyage.Delay
 pub type Reason = voyage.Reason
+pub type Line = voyage.Line
+pub type ShipLine = voyage.ShipLine
 pub type Distances = distances.Distances
 pub type Miles = distances.Miles
 pub type Cost = money.Cost
@@ -30,6 +33,9 @@ pub type Settlement = settlement.Settlement
 pub type Bill = settlement.Bill
 pub type Departure = charges.Departure
 pub type Outcome = charges.Outcome
+pub type SettledInvoice = invoice.SettledInvoice
+pub type SettledLine = invoice.SettledLine
+pub type LineOutcome = invoice.LineOutcome
 pub type Money = money.Money
 pub type Refusal = problems.Refusal
 pub type Problem = problems.Problem

@@ -12,6 +12,13 @@ pub fn times(price: Money, count: Int) -> Money {
   Money.units(price.units.checked_mul(count) else fail Problem.too_large)
 }
 
+// Only the whole sum has to fit, so the order of the amounts doesn't matter.
+pub fn add_up(amounts: [Money]) -> Money {
+  var sum: i128 = 0
+  for amount in amounts { sum += amount.units }
+  Money.units(Int.of(sum) else fail Problem.too_large)
+}
+
 // Splits an amount in proportion to the weights, of which at least one has to be positive. The
 // spare cents go to the parts that rounding cut the most, and on a tie to the earliest.
 pub fn split(amount: Cost, weights: [Int]) -> List<Money> {

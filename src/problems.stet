@@ -20,6 +20,8 @@ pub type Problem =
   | not_next(place: Text, next: Text)
   | not_ahead(place: Text)
   | unfinished(next: Text)
+  | no_ship_line
+  | invoice_too_low
 
 Problem is Shown {
   fn text(self) -> Text {
@@ -33,6 +35,8 @@ Problem is Shown {
         "the next stop is {quoted(next)}, so going to {quoted(place)} needs a reason"
       :not_ahead(place) => "{quoted(place)} isn't one of the stops that are left"
       :unfinished(next) => "the log ends without a call or a skip for {quoted(next)}"
+      :no_ship_line => "the invoice needs at least one ship line"
+      :invoice_too_low => "the invoice is too low to cover the work and requested delays"
     }
   }
 }

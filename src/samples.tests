@@ -1,7 +1,7 @@
 // What the tests have in common.
 import ./distances { Distances, Miles }
-import ./money { Cost }
-import ./voyage { Delay, Entry, Job, Program, Reason, Skip, Stop, Visit, Voyage }
+import ./money { Cost, Money }
+import ./voyage { Delay, Entry, Job, Line, Program, Reason, ShipLine, Skip, Stop, Visit, Voyage }
 
 // A, B and C are the other corners of a rectangle of 30 by 40 miles that starts at Port, and X is
 // at its center.
@@ -69,6 +69,8 @@ pub fn skip(place: Str, take reason: Reason = :weather) -> Entry { :skip(Skip { 
 pub fn delay(take reason: Reason, miles: Miles, cost: Cost) -> Entry {
   :delay(Delay { reason, miles, cost })
 }
+
+pub fn ship(amount: Money) -> Line { :ship(ShipLine { item: "Charter", amount }) }
 
 // The calls of the agreed route, with their planned work.
 pub const at_a: Entry = call("A", job("tide", 100))

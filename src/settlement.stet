@@ -1,6 +1,7 @@
 // Turns a voyage into a final bill for each program.
 import json { Json }
 import ./charges { Departure, assign_changes }
+import ./invoice { Costs, SettledInvoice, costs_by_invoice, costs_by_log }
 import ./ledger { charge_jobs, no_charges, replay }
 import ./lemmas
 import ./money { Cost, Money, cents, is_within_a_cent, minus, plus, split, times }
@@ -16,16 +17,18 @@ pub data Settlement is Json {
   shared: Money,   // planned + weather - savings + refund
   departures: List<Departure>,
   bills: List<Bill>,  // in the order of the voyage's programs
+  invoice: SettledInvoice? = none,
 }
 
 pub data Bill {
   program: Text,
-  shared: Money,     // its share of the shared costs
-  requested: Money,  // the departures that it asked for
-  refund: Money,     // its part of the settlement's refund
-  work: Money,       // the work that was done for it
-  total: Money,      // shared + requested - refund + work
-  agreed: Money,     // what the total would have been if all had gone to plan
+  shared: Money,      // its share of the shared costs
+  requested: Money,   // the departures that it asked for
+  refund: Money,      // its part of the settlement's refund
+  work: Money,        // the work that was done for it
+  adjustment: Money,  // its part of what the invoice's ship lines came to beyond the log
+  total: Money,       // shared + requested - refund + work + adjustment
+  agreed: Money,      // what the total would have been if all had gone to plan
   paid: Money,
   due: Money,
   credit: Money,  // toward the next voyage
@@ -39,7 +42,7 @@ pub fn work_out(voyage: Voyage) -> Settlement {
   }
 
   check_programs(voyage.programs)
-  shares = voyage.programs.map(program => Int(program.share))
+  shares = voyage.shares()
   planned = times(voyage.cost_per_mile, voyage.agreed_route().length(voyage.distances))
   agreed = agreed_amounts(voyage, split(planned, shares))
   ledger = replay(voyage)
@@ -69,17 +72,18 @@ pub fn work_out(voyage: Voyage) -> Settlement {
   prove charges.requested.all(charge => charge >= 0)
     and ledger.work.all(charge => charge >= 0)
     and agreed.all(amount => amount >= 0)
-  bills = write_bills(
-    voyage.programs,
-    charges.requested,
-    ledger.work,
-    split(shared, shares),
-    split_refund(refund, charges.refundable),
-    agreed,
-  )
+  parts = split(shared, shares)
+  refunds = split_refund(refund, charges.refundable)
+  costs = if voyage.invoice is some(lines) {
+    costs_by_invoice(voyage, lines, ledger, sailing_of(parts, charges.refundable, refunds))
+  } else {
+    costs_by_log(voyage, ledger)
+  }
+
+  bills = write_bills(voyage.programs, charges.requested, costs, parts, refunds, agreed)
 
   Settlement {
-    cost: ledger.cost,
+    cost: costs.total,
     planned,
     weather: charges.weather,
     savings: charges.savings,
@@ -87,18 +91,28 @@ pub fn work_out(voyage: Voyage) -> Settlement {
     shared,
     departures: charges.departures,
     bills,
+    invoice: costs.invoice,
   }
+}
+
+// What each program pays for sailing. That leaves out its requested delays, as `refundable` does.
+fn sailing_of(shared: [Money], refundable: [Money], refunds: [Money]) -> List<Money> {
+  var sailing = List<Money>()
+  for at, part in shared { sailing.push(plus(part, minus(refundable[at], refunds[at]))) }
+  sailing
 }
 
 // Each list has one amount for each program.
 fn write_bills(
   programs: [Program],
   requested: [Money],
-  work: [Money],
+  costs: Costs,
   shared: [Money],
   refunds: [Money],
   agreed: [Money],
 ) -> List<Bill> {
+  spec work = costs.work
+
   proved require programs.size == shared.size == refunds.size == agreed.size
   proved require programs.size == requested.size == work.size
   proved require every i in 0..programs.size { 0 <= refunds[i] <= requested[i] }
@@ -138,14 +152,16 @@ fn write_bills(
     prove shared[at].units <= cents(shared)
       and requested[at].units <= cents(requested)
       and work[at].units <= cents(work)
-    total = plus(plus(shared[at], minus(requested[at], refunds[at])), work[at])
+    at_sea = plus(shared[at], minus(requested[at], refunds[at]))
+    total = plus(plus(at_sea, costs.adjustments[at]), costs.work[at])
     paid = program.paid else agreed[at]
     bills.push(Bill {
       program: program.name,
       shared: shared[at],
       requested: requested[at],
       refund: refunds[at],
-      work: work[at],
+      work: costs.work[at],
+      adjustment: costs.adjustments[at],
       total,
       agreed: agreed[at],
       paid,

@@ -1,7 +1,7 @@
 // What was agreed, and what happened.
 import json { Json }
 import ./distances { Distances, Miles }
-import ./money { Cost }
+import ./money { Cost, Money }
 import ./problems { Problem }
 import ./route { Route }
 
@@ -12,6 +12,7 @@ pub data Voyage is Json {
   stops: List<Stop>,  // the agreed route, which includes the port where it ends
   distances: Distances,
   log: List<Entry>,
+  invoice: List<Line>? = none,  // what the operator billed
 }
 
 pub type Share = Int where it >= 0, "can't be negative"
@@ -58,6 +59,22 @@ pub fn Entry.work(self) -> [Job] {
     :skip(_) | :delay(_) => []
   }
 }
+
+// A line of the operator's invoice. Its `item` is the operator's words for it.
+pub type Line =
+  | ship(ShipLine)  // Together, these cover what the log adds up to.
+
+pub Line is Json { tag = :member("kind") }
+
+pub data ShipLine { item: Text, amount: Money }
+
+pub fn Line.amount(self) -> Money {
+  match self {
+    :ship(ship) => ship.amount
+  }
+}
+
+internal fn Voyage.shares(self) -> List<Int> { @programs.map(program => Int(program.share)) }
 
 internal fn Voyage.agreed_route(self) -> Route {
   Route { here: @start, ahead: @stops.map(stop => stop.place) }
