@@ -24,6 +24,7 @@ pub type Delay = voyage.Delay
 pub type Reason = voyage.Reason
 pub type Line = voyage.Line
 pub type ShipLine = voyage.ShipLine
+pub type FeeLine = voyage.FeeLine
 pub type Distances = distances.Distances
 pub type Miles = distances.Miles
 pub type Cost = money.Cost
@@ -58,7 +59,7 @@ pub fn settle(trip: Voyage) -> Settlement fails Refusal {
   claim if rules.is_sound(trip) and rules.always_fits(trip) { succeeds }
 
   // If a refusal blames a log entry, it's the first one that's wrong.
-  claim if fails Refusal { problem: why, entry: some(number) } {
+  claim if fails Refusal { problem: why, entry: some(number), .. } {
     why is :too_large or rules.is_first_fault(trip, number)
   }
 

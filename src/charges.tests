@@ -114,7 +114,7 @@ test "a diversion is too large only if its sum is" {
 
   voyage.log[2] = skip("A")
   voyage.log[3] = call("B")
-  expect settle(voyage) fails Refusal { problem: :too_large, entry: 1 }
+  expect settle(voyage) fails Refusal { problem: :too_large, entry: 1, line: none }
 }
 
 test "a refund pays for no part of a requested delay" {

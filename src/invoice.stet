@@ -1,8 +1,8 @@
 // Applies the operator's invoice, once the log has been settled.
 import ./ledger { Ledger, no_charges }
-import ./money { Money, add_up, minus, split }
-import ./problems { Problem }
-import ./voyage { Line, Voyage }
+import ./money { Money, add_up, minus, plus, split }
+import ./problems { Problem, Refusal }
+import ./voyage { Line, Voyage, find_program }
 
 // What the programs pay for, apart from their sailing and delays as the log prices them. A list of
 // amounts has one for each program, in the voyage's order.
@@ -10,6 +10,7 @@ pub data Costs {
   total: Money,  // the ship's cost
   work: List<Money>,
   adjustments: List<Money>,
+  fees: List<Money>,
   invoice: SettledInvoice? = none,
 }
 
@@ -25,33 +26,62 @@ pub data SettledLine {
   outcome: LineOutcome,
 }
 
-pub type LineOutcome = | ship
+pub type LineOutcome = ship | shared | charged(program: Text)
 
 pub fn costs_by_log(voyage: Voyage, ledger: Ledger) -> Costs {
-  Costs { total: ledger.cost, work: ledger.work, adjustments: no_charges(voyage.programs) }
+  nothing = no_charges(voyage.programs)
+  Costs { total: ledger.cost, work: ledger.work, adjustments: nothing, fees: nothing }
 }
 
 // `sailing` is each program's shared part and requests, less its refund and its requested delays.
 pub fn costs_by_invoice(voyage: Voyage, lines: [Line], ledger: Ledger, sailing: [Money]) -> Costs {
-  settled = judge_lines(lines)
-  if lines.is_empty() { fail Problem.no_ship_line }
+  settled = judge_lines(voyage, lines)
+  if not lines.any(line => line is :ship(_)) { fail Problem.no_ship_line }
   total = add_up(settled.map(line => line.amount))
+
+  var fees = split(total_of(settled, :shared), voyage.shares())
+  for line in settled {
+    :charged(name) = line.outcome else continue
+    payer = find_program(voyage.programs, name)
+    fees[payer] = plus(fees[payer], line.amount)
+  }
 
   Costs {
     total,
     work: ledger.work,
-    adjustments: split_adjustment(total, ledger.cost, sailing, voyage.shares()),
+    adjustments: split_adjustment(total_of(settled, :ship), ledger.cost, sailing, voyage.shares()),
+    fees,
     invoice: SettledInvoice { total, logged: ledger.cost, lines: settled },
   }
 }
 
-fn judge_lines(lines: [Line]) -> List<SettledLine> {
+fn judge_lines(voyage: Voyage, lines: [Line]) -> List<SettledLine> {
   var settled = List<SettledLine>()
   for at, line in lines {
-    settled.push(SettledLine { line: at + 1, amount: line.amount(), outcome: :ship })
+    outcome = judge(voyage, line) catch problem { fail Refusal { problem, line: at + 1 } }
+    settled.push(SettledLine { line: at + 1, amount: line.amount(), outcome })
   }
 
   settled
+}
+
+fn judge(voyage: Voyage, line: Line) -> LineOutcome {
+  match line {
+    :ship(_) => :ship
+    :fee(fee) => {
+      number = fee.entry else return :shared
+      if not (1 <= number <= voyage.log.size) { fail Problem.unknown_entry(number) }
+      if voyage.log[number - 1].reason() is some(:request(asker)) {
+        :charged(asker)
+      } else {
+        :shared
+      }
+    }
+  }
+}
+
+fn total_of(lines: [SettledLine], outcome: LineOutcome) -> Money {
+  add_up(lines.map(line => if line.outcome == outcome { line.amount } else { 0 }))
 }
 
 // Divides what the ship lines come to beyond the logged costs that they cover.

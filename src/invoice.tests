@@ -1,5 +1,5 @@
 import ./problems { Refusal }
-import ./samples { call, delay, detour, even_split, home, job, ship, skip }
+import ./samples { call, delay, detour, even_split, fee, home, job, ship, skip }
 import ./voyage { Entry }
 import ../resettle { Settlement, settle }
 
@@ -25,8 +25,14 @@ fn totals(settled: Settlement) -> List<Money> { settled.bills.map(bill => bill.t
 
 fn adjustments(settled: Settlement) -> List<Money> { settled.bills.map(bill => bill.adjustment) }
 
+fn fees(settled: Settlement) -> List<Money> { settled.bills.map(bill => bill.fees) }
+
 fn invoice_of(settled: Settlement) -> SettledInvoice {
   settled.invoice else panic("the voyage has an invoice")
+}
+
+fn outcomes(settled: Settlement) -> List<LineOutcome> {
+  invoice_of(settled).lines.map(line => line.outcome)
 }
 
 const most: Money = Money.units(Int.max_value())
@@ -36,6 +42,7 @@ test "without an invoice, the log's cost is billed" {
   expect (settled.cost, settled.invoice) == (2300, none)
   expect totals(settled) == [800, 1500]
   expect adjustments(settled) == [0, 0]
+  expect fees(settled) == [0, 0]
   expect settled.bills.map(bill => bill.paid) == [1300, 1000]
 }
 
@@ -65,6 +72,7 @@ test "a negative adjustment can take off all of the sailing, but no work or requ
   expect settle(invoiced([ship(1599.99)], log)) fails Refusal {
     problem: :invoice_too_low,
     entry: none,
+    line: none,
   }
 }
 
@@ -76,6 +84,7 @@ test "if nobody has any sailing, an adjustment goes by the agreed shares" {
   expect settle(Voyage { ..invoiced([ship(599.99)]), cost_per_mile: 0 }) fails Refusal {
     problem: :invoice_too_low,
     entry: none,
+    line: none,
   }
 }
 
@@ -89,22 +98,63 @@ test "a refund comes off the sailing that an adjustment is divided by" {
   expect totals(settled) == [100, 0]
 }
 
+const with_fees: List<Line> = [ship(2300), fee(50.01), fee(80, 2), fee(30.01, 4), fee(0.01, 5)]
+
+test "a fee goes to whoever requested its entry, and the others are added up and shared" {
+  settled = settle(invoiced(with_fees))
+  expect outcomes(settled) == [:ship, :shared, :charged("wave"), :shared, :shared]
+  expect fees(settled) == [40.02, 120.01]
+  expect totals(settled) == [840.02, 1620.01]
+}
+
+test "a fee for a requested entry is charged even if the entry was a saving" {
+  var voyage = invoiced(with_fees)
+  voyage.log[3] = skip("C", :request("tide"))
+  settled = settle(voyage)
+  expect settled.departures[1].outcome == :saving
+  expect outcomes(settled)[3] == :charged("tide")
+  expect fees(settled) == [55.02, 105.01]
+}
+
+test "a fee's entry has to be in the log" {
+  number = each(0, 6, -1, Int.min_value(), Int.max_value())
+  expect settle(invoiced([ship(2300), fee(1, number)])) fails Refusal {
+    problem: :unknown_entry(number),
+    entry: none,
+    line: 2,
+  }
+}
+
+test "fees can't make up for ship lines that are too low" {
+  expect settle(invoiced([ship(599.99), fee(5000)])) fails Refusal {
+    problem: :invoice_too_low,
+    entry: none,
+    line: none,
+  }
+}
+
 test "an invoice needs a ship line" {
-  expect settle(invoiced([])) fails Refusal { problem: :no_ship_line, entry: none }
+  expect settle(invoiced(each([], [fee(2300)]))) fails Refusal {
+    problem: :no_ship_line,
+    entry: none,
+    line: none,
+  }
 }
 
 test "the log is refused before its invoice" {
   expect settle(invoiced([], usual_log[..4])) fails Refusal {
     problem: :unfinished("Port"),
     entry: none,
+    line: none,
   }
 }
 
 test "the largest invoice that fits is settled, and a cent more is refused" {
   expect totals(settle(invoiced([ship(most)]))).sum() == most
-  expect settle(invoiced([ship(most), ship(0.01)])) fails Refusal {
+  expect settle(invoiced([ship(most), each(ship(0.01), fee(0.01), fee(0.01, 2))])) fails Refusal {
     problem: :too_large,
     entry: none,
+    line: none,
   }
 }
 
@@ -115,6 +165,15 @@ test "only an invoice's whole total has to fit" {
 
 test "the lowest invoice that fits is too low, and a cent less is too large" {
   lowest = ship(Money.units(Int.min_value()))
-  expect settle(invoiced([lowest])) fails Refusal { problem: :invoice_too_low, entry: none }
-  expect settle(invoiced([lowest, ship(-0.01)])) fails Refusal { problem: :too_large, entry: none }
+  expect settle(invoiced([lowest])) fails Refusal {
+    problem: :invoice_too_low,
+    entry: none,
+    line: none,
+  }
+
+  expect settle(invoiced([lowest, ship(-0.01)])) fails Refusal {
+    problem: :too_large,
+    entry: none,
+    line: none,
+  }
 }

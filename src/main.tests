@@ -52,7 +52,8 @@ test "the settlement can be printed as JSON" with scenarios {
     + `{"entry":1,"miles":2,"amount":3.00,"outcome":{"charged":"tide"}},`
     + `{"entry":2,"miles":0,"amount":0.00,"outcome":"weather_loss"}],`
     + `"bills":[{"program":"tide","shared":15.00,"requested":3.00,"refund":0.00,"work":0.00,`
-    + `"adjustment":0.00,"total":18.00,"agreed":15.00,"paid":20.00,"due":0.00,"credit":2.00}]}`
+    + `"adjustment":0.00,"fees":0.00,"total":18.00,"agreed":15.00,`
+    + `"paid":20.00,"due":0.00,"credit":2.00}]}`
   with_tool(() => {
     expect run_command("--json", input: short_voyage) == CommandResult { stdout: expected + "\n" }
   })

@@ -266,10 +266,11 @@ test "a log that goes wrong or ends early is refused, with where and why" (
     expect settle(Voyage { ..voyage, log: voyage.log + [entry] }) fails Refusal {
       problem,
       entry: voyage.log.size + 1,
+      line: none,
     }
   }
 
   if model.ahead.first() is some(next) {
-    expect settle(voyage) fails Refusal { problem: :unfinished(next.name), entry: none }
+    expect settle(voyage) fails Refusal { problem: :unfinished(next.name), entry: none, line: none }
   }
 }

@@ -3,11 +3,14 @@
 pub data Refusal {
   problem: Problem,
   entry: Int? = none,  // the log entry that has the problem, counting from 1
+  line: Int? = none,   // or the invoice line that has it
 }
 
 Refusal is Shown {
   fn text(self) -> Text {
-    if @entry is some(number) { "log entry {number}: {@problem}" } else { "{@problem}" }
+    if @entry is some(number) { return "log entry {number}: {@problem}" }
+    if @line is some(number) { return "invoice line {number}: {@problem}" }
+    "{@problem}"
   }
 }
 
@@ -20,6 +23,7 @@ pub type Problem =
   | not_next(place: Text, next: Text)
   | not_ahead(place: Text)
   | unfinished(next: Text)
+  | unknown_entry(number: Int)
   | no_ship_line
   | invoice_too_low
 
@@ -35,6 +39,7 @@ Problem is Shown {
         "the next stop is {quoted(next)}, so going to {quoted(place)} needs a reason"
       :not_ahead(place) => "{quoted(place)} isn't one of the stops that are left"
       :unfinished(next) => "the log ends without a call or a skip for {quoted(next)}"
+      :unknown_entry(number) => "the log has no entry {number}"
       :no_ship_line => "the invoice needs at least one ship line"
       :invoice_too_low => "the invoice is too low to cover the work and requested delays"
     }

@@ -1,7 +1,9 @@
 // What the tests have in common.
 import ./distances { Distances, Miles }
 import ./money { Cost, Money }
-import ./voyage { Delay, Entry, Job, Line, Program, Reason, ShipLine, Skip, Stop, Visit, Voyage }
+import ./voyage {
+  Delay, Entry, FeeLine, Job, Line, Program, Reason, ShipLine, Skip, Stop, Visit, Voyage,
+}
 
 // A, B and C are the other corners of a rectangle of 30 by 40 miles that starts at Port, and X is
 // at its center.
@@ -71,6 +73,10 @@ pub fn delay(take reason: Reason, miles: Miles, cost: Cost) -> Entry {
 }
 
 pub fn ship(amount: Money) -> Line { :ship(ShipLine { item: "Charter", amount }) }
+
+pub fn fee(amount: Cost, entry: Int? = none) -> Line {
+  :fee(FeeLine { item: "Pilot", amount, entry })
+}
 
 // The calls of the agreed route, with their planned work.
 pub const at_a: Entry = call("A", job("tide", 100))

@@ -27,7 +27,8 @@ pub data Bill {
   refund: Money,      // its part of the settlement's refund
   work: Money,        // the work that was done for it
   adjustment: Money,  // its part of what the invoice's ship lines came to beyond the log
-  total: Money,       // shared + requested - refund + work + adjustment
+  fees: Money,        // the fees for its own requests, and its share of the others
+  total: Money,       // shared + requested - refund + work + adjustment + fees
   agreed: Money,      // what the total would have been if all had gone to plan
   paid: Money,
   due: Money,
@@ -153,7 +154,7 @@ fn write_bills(
       and requested[at].units <= cents(requested)
       and work[at].units <= cents(work)
     at_sea = plus(shared[at], minus(requested[at], refunds[at]))
-    total = plus(plus(at_sea, costs.adjustments[at]), costs.work[at])
+    total = plus(plus(at_sea, costs.adjustments[at]), plus(costs.work[at], costs.fees[at]))
     paid = program.paid else agreed[at]
     bills.push(Bill {
       program: program.name,
@@ -162,6 +163,7 @@ fn write_bills(
       refund: refunds[at],
       work: costs.work[at],
       adjustment: costs.adjustments[at],
+      fees: costs.fees[at],
       total,
       agreed: agreed[at],
       paid,

@@ -63,14 +63,17 @@ pub fn Entry.work(self) -> [Job] {
 // A line of the operator's invoice. Its `item` is the operator's words for it.
 pub type Line =
   | ship(ShipLine)  // Together, these cover what the log adds up to.
+  | fee(FeeLine)    // This is a cost that the log knows nothing of, such as port dues.
 
 pub Line is Json { tag = :member("kind") }
 
 pub data ShipLine { item: Text, amount: Money }
+pub data FeeLine { item: Text, amount: Cost, entry: Int? = none }  // Entries count from 1.
 
 pub fn Line.amount(self) -> Money {
   match self {
     :ship(ship) => ship.amount
+    :fee(fee) => fee.amount
   }
 }
 
