@@ -24,6 +24,7 @@ pub type Delay = voyage.Delay
 pub type Reason = voyage.Reason
 pub type Line = voyage.Line
 pub type ShipLine = voyage.ShipLine
+pub type WorkLine = voyage.WorkLine
 pub type FeeLine = voyage.FeeLine
 pub type Distances = distances.Distances
 pub type Miles = distances.Miles

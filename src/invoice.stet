@@ -1,7 +1,8 @@
 // Applies the operator's invoice, once the log has been settled.
-import ./ledger { Ledger, no_charges }
+import ./ledger { Ledger, charge_jobs, no_charges }
 import ./money { Money, add_up, minus, plus, split }
 import ./problems { Problem, Refusal }
+import ./sites { Sites, sites_in }
 import ./voyage { Line, Voyage, find_program }
 
 // What the programs pay for, apart from their sailing and delays as the log prices them. A list of
@@ -15,8 +16,9 @@ pub data Costs {
 }
 
 pub data SettledInvoice {
-  total: Money,   // the sum of all of its lines
-  logged: Money,  // the ship's cost by the log alone
+  total: Money,     // the sum of all of its lines
+  disputed: Money,  // the sum of those that nobody pays
+  logged: Money,    // the ship's cost by the log alone
   lines: List<SettledLine>,
 }
 
@@ -26,7 +28,7 @@ pub data SettledLine {
   outcome: LineOutcome,
 }
 
-pub type LineOutcome = ship | shared | charged(program: Text)
+pub type LineOutcome = ship | shared | disputed | charged(program: Text)
 
 pub fn costs_by_log(voyage: Voyage, ledger: Ledger) -> Costs {
   nothing = no_charges(voyage.programs)
@@ -38,36 +40,57 @@ pub fn costs_by_invoice(voyage: Voyage, lines: [Line], ledger: Ledger, sailing: 
   settled = judge_lines(voyage, lines)
   if not lines.any(line => line is :ship(_)) { fail Problem.no_ship_line }
   total = add_up(settled.map(line => line.amount))
+  disputed = total_of(settled, :disputed)
 
+  var work = work_not_replaced(voyage, lines)
+  covered = plus(minus(ledger.cost, add_up(ledger.work)), add_up(work))
   var fees = split(total_of(settled, :shared), voyage.shares())
-  for line in settled {
+  for at, line in settled {
     :charged(name) = line.outcome else continue
     payer = find_program(voyage.programs, name)
-    fees[payer] = plus(fees[payer], line.amount)
+    if lines[at] is :work(_) {
+      work[payer] = plus(work[payer], line.amount)
+    } else {
+      fees[payer] = plus(fees[payer], line.amount)
+    }
   }
 
   Costs {
-    total,
-    work: ledger.work,
-    adjustments: split_adjustment(total_of(settled, :ship), ledger.cost, sailing, voyage.shares()),
+    total: minus(total, disputed),
+    work,
+    adjustments: split_adjustment(total_of(settled, :ship), covered, sailing, voyage.shares()),
     fees,
-    invoice: SettledInvoice { total, logged: ledger.cost, lines: settled },
+    invoice: SettledInvoice { total, disputed, logged: ledger.cost, lines: settled },
   }
 }
 
 fn judge_lines(voyage: Voyage, lines: [Line]) -> List<SettledLine> {
+  sites = sites_in(voyage.log)
   var settled = List<SettledLine>()
   for at, line in lines {
-    outcome = judge(voyage, line) catch problem { fail Refusal { problem, line: at + 1 } }
+    outcome = judge(voyage, sites, line) catch problem { fail Refusal { problem, line: at + 1 } }
     settled.push(SettledLine { line: at + 1, amount: line.amount(), outcome })
   }
 
   settled
 }
 
-fn judge(voyage: Voyage, line: Line) -> LineOutcome {
+fn judge(voyage: Voyage, sites: Sites, line: Line) -> LineOutcome {
   match line {
     :ship(_) => :ship
+    :work(work) => {
+      _ = find_program(voyage.programs, work.program)
+      if work.place != voyage.start and not sites.named.has(work.place) {
+        fail Problem.unknown_place(work.place)
+      }
+
+      is_logged = sites.worked.has((work.program, work.place))
+      if sites.skipped.has(work.place) and not is_logged {
+        :disputed
+      } else {
+        :charged(work.program)
+      }
+    }
     :fee(fee) => {
       number = fee.entry else return :shared
       if not (1 <= number <= voyage.log.size) { fail Problem.unknown_entry(number) }
@@ -82,6 +105,24 @@ fn judge(voyage: Voyage, line: Line) -> LineOutcome {
 
 fn total_of(lines: [SettledLine], outcome: LineOutcome) -> Money {
   add_up(lines.map(line => if line.outcome == outcome { line.amount } else { 0 }))
+}
+
+// Each program's logged work, apart from any at a place where it has a work line. A disputed line
+// needs no exception, since its program has no work logged there.
+fn work_not_replaced(voyage: Voyage, lines: [Line]) -> List<Money> {
+  var replaced = Set<(Text, Text)>()
+  for line in lines {
+    if line is :work(work) { replaced.add((work.program, work.place)) }
+  }
+
+  var amounts = no_charges(voyage.programs)
+  for entry in voyage.log {
+    place = entry.place() else continue
+    jobs = entry.work().filter(job => not replaced.has((job.program, place)))
+    _ = charge_jobs(edit amounts, voyage.programs, jobs)
+  }
+
+  amounts
 }
 
 // Divides what the ship lines come to beyond the logged costs that they cover.

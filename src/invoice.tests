@@ -1,5 +1,5 @@
 import ./problems { Refusal }
-import ./samples { call, delay, detour, even_split, fee, home, job, ship, skip }
+import ./samples { call, delay, detour, even_split, fee, home, job, ship, skip, work }
 import ./voyage { Entry }
 import ../resettle { Settlement, settle }
 
@@ -24,6 +24,8 @@ fn invoiced(take invoice: List<Line>?, take log: List<Entry> = usual_log) -> Voy
 fn totals(settled: Settlement) -> List<Money> { settled.bills.map(bill => bill.total) }
 
 fn adjustments(settled: Settlement) -> List<Money> { settled.bills.map(bill => bill.adjustment) }
+
+fn work_billed(settled: Settlement) -> List<Money> { settled.bills.map(bill => bill.work) }
 
 fn fees(settled: Settlement) -> List<Money> { settled.bills.map(bill => bill.fees) }
 
@@ -98,6 +100,66 @@ test "a refund comes off the sailing that an adjustment is divided by" {
   expect totals(settled) == [100, 0]
 }
 
+test "work lines that match the log change no bill" {
+  lines = [ship(1700), work("tide", "A", 200), work("wave", "X", 100), work("wave", "B", 300)]
+  expect settle(invoiced(lines)).bills == settle(invoiced(none)).bills
+}
+
+test "a work line replaces the logged work, unless it's at a skipped station" {
+  lines = [ship(2100), work("tide", "A", 260), work("tide", "C", 400), work("wave", "Port", 40)]
+  settled = settle(invoiced(lines))
+  expect outcomes(settled) == [:ship, :charged("tide"), :disputed, :charged("wave")]
+  expect (invoice_of(settled).total, invoice_of(settled).disputed, settled.cost)
+    == (2800, 400, 2400)
+  expect adjustments(settled) == [0, 0]
+  expect work_billed(settled) == [260, 440]
+  expect totals(settled) == [860, 1540]
+}
+
+test "a detour to a skipped station lets a line stand only for the program that had work there" {
+  log = usual_log[..4] + [detour("C", :request("wave"), job("wave", 50)), home]
+  settled = settle(invoiced([ship(2500), work("tide", "C", 400), work("wave", "C", 70)], log))
+  expect outcomes(settled) == [:ship, :disputed, :charged("wave")]
+  expect (invoice_of(settled).logged, settled.cost) == (2550, 2570)
+  expect adjustments(settled) == [0, 0]
+  expect totals(settled) == [800, 1770]
+}
+
+test "a program's lines at a place replace its work on every visit there, and nobody else's" {
+  var log = usual_log
+  log.insert(1, detour("A", :weather, job("tide", 30) + job("wave", 7) + job("tide", 5)))
+  settled = settle(invoiced([work("tide", "A", 0), ship(2107), work("tide", "A", 90)], log))
+  expect work_billed(settled) == [90, 407]
+  expect adjustments(settled) == [0, 0]
+}
+
+test "work at the start is charged, unless the return there was skipped" {
+  lines = [ship(400), work("tide", "Port", 40)]
+  one_way = Voyage { ..even_split(["A"], [call("A")]), invoice: lines }
+  expect work_billed(settle(one_way)) == [40, 0]
+  cut_short = Voyage { ..even_split(["A", "Port"], [call("A"), skip("Port")]), invoice: lines }
+  expect outcomes(settle(cut_short)) == [:ship, :disputed]
+}
+
+test "a work line needs a known program, and a place that's the start or in the log" {
+  (line, problem) = each(
+    (work("surf", "C", 1), Problem.unknown_program("surf")),
+    (work("tide", "Y", 1), Problem.unknown_place("Y")),
+    (work("surf", "Y", 1), Problem.unknown_program("surf")),
+  )
+  expect settle(invoiced([ship(2300), line])) fails Refusal { problem, entry: none, line: 2 }
+}
+
+test "the first wrong line is refused before anything else about the invoice" {
+  first = each(fee(most), ship(most), ship(0))
+  lines = [first, first, work("tide", "Y", 1), fee(1, 6)]
+  expect settle(invoiced(lines)) fails Refusal {
+    problem: :unknown_place("Y"),
+    entry: none,
+    line: 3,
+  }
+}
+
 const with_fees: List<Line> = [ship(2300), fee(50.01), fee(80, 2), fee(30.01, 4), fee(0.01, 5)]
 
 test "a fee goes to whoever requested its entry, and the others are added up and shared" {
@@ -151,7 +213,8 @@ test "the log is refused before its invoice" {
 
 test "the largest invoice that fits is settled, and a cent more is refused" {
   expect totals(settle(invoiced([ship(most)]))).sum() == most
-  expect settle(invoiced([ship(most), each(ship(0.01), fee(0.01), fee(0.01, 2))])) fails Refusal {
+  cent = each(ship(0.01), fee(0.01), fee(0.01, 2), work("tide", "A", 0.01), work("tide", "C", 0.01))
+  expect settle(invoiced([ship(most), cent])) fails Refusal {
     problem: :too_large,
     entry: none,
     line: none,

@@ -23,6 +23,7 @@ pub type Problem =
   | not_next(place: Text, next: Text)
   | not_ahead(place: Text)
   | unfinished(next: Text)
+  | unknown_place(place: Text)
   | unknown_entry(number: Int)
   | no_ship_line
   | invoice_too_low
@@ -39,6 +40,7 @@ Problem is Shown {
         "the next stop is {quoted(next)}, so going to {quoted(place)} needs a reason"
       :not_ahead(place) => "{quoted(place)} isn't one of the stops that are left"
       :unfinished(next) => "the log ends without a call or a skip for {quoted(next)}"
+      :unknown_place(place) => "{quoted(place)} is neither the start nor in the log"
       :unknown_entry(number) => "the log has no entry {number}"
       :no_ship_line => "the invoice needs at least one ship line"
       :invoice_too_low => "the invoice is too low to cover the work and requested delays"

@@ -9,6 +9,7 @@ test message {
   :not_next("C", "B")       => `the next stop is "B", so going to "C" needs a reason`
   :not_ahead("B")           => `"B" isn't one of the stops that are left`
   :unfinished("Port")       => `the log ends without a call or a skip for "Port"`
+  :unknown_place("Y")       => `"Y" is neither the start nor in the log`
   :unknown_entry(6)         => "the log has no entry 6"
   :no_ship_line             => "the invoice needs at least one ship line"
   :invoice_too_low          => "the invoice is too low to cover the work and requested delays"
@@ -17,9 +18,8 @@ test message {
 fn names_in(problem: Problem) -> List<Text> {
   match problem {
     :too_large | :no_shares | :unknown_entry(_) | :no_ship_line | :invoice_too_low => []
-    :repeated_program(name) | :unknown_program(name) | :not_ahead(name) | :unfinished(name) => [
-      name,
-    ]
+    :repeated_program(name) | :unknown_program(name) => [name]
+    :not_ahead(place) | :unfinished(place) | :unknown_place(place) => [place]
     :no_distance(one, other) | :not_next(one, other) => [one, other]
   }
 }

@@ -2,7 +2,7 @@
 import ./distances { Distances, Miles }
 import ./money { Cost, Money }
 import ./voyage {
-  Delay, Entry, FeeLine, Job, Line, Program, Reason, ShipLine, Skip, Stop, Visit, Voyage,
+  Delay, Entry, FeeLine, Job, Line, Program, Reason, ShipLine, Skip, Stop, Visit, Voyage, WorkLine,
 }
 
 // A, B and C are the other corners of a rectangle of 30 by 40 miles that starts at Port, and X is
@@ -73,6 +73,10 @@ pub fn delay(take reason: Reason, miles: Miles, cost: Cost) -> Entry {
 }
 
 pub fn ship(amount: Money) -> Line { :ship(ShipLine { item: "Charter", amount }) }
+
+pub fn work(program: Str, place: Str, amount: Cost) -> Line {
+  :work(WorkLine { item: "Crane", amount, program, place })
+}
 
 pub fn fee(amount: Cost, entry: Int? = none) -> Line {
   :fee(FeeLine { item: "Pilot", amount, entry })

@@ -25,7 +25,7 @@ pub data Bill {
   shared: Money,      // its share of the shared costs
   requested: Money,   // the departures that it asked for
   refund: Money,      // its part of the settlement's refund
-  work: Money,        // the work that was done for it
+  work: Money,        // the work that was done for it, as any invoice leaves it
   adjustment: Money,  // its part of what the invoice's ship lines came to beyond the log
   fees: Money,        // the fees for its own requests, and its share of the others
   total: Money,       // shared + requested - refund + work + adjustment + fees

@@ -52,6 +52,15 @@ pub fn Entry.reason(self) -> Reason? {
   }
 }
 
+pub fn Entry.place(self) -> Str? {
+  match self {
+    :call(stop) => stop.place
+    :detour(visit) | :early_call(visit) => visit.place
+    :skip(skip) => skip.place
+    :delay(_) => none
+  }
+}
+
 pub fn Entry.work(self) -> [Job] {
   match self {
     :call(stop) => stop.work
@@ -62,17 +71,20 @@ pub fn Entry.work(self) -> [Job] {
 
 // A line of the operator's invoice. Its `item` is the operator's words for it.
 pub type Line =
-  | ship(ShipLine)  // Together, these cover what the log adds up to.
+  | ship(ShipLine)  // Together, these cover what the log adds up to, but for work that's replaced.
+  | work(WorkLine)  // These replace the work that's logged for their program at their place.
   | fee(FeeLine)    // This is a cost that the log knows nothing of, such as port dues.
 
 pub Line is Json { tag = :member("kind") }
 
 pub data ShipLine { item: Text, amount: Money }
+pub data WorkLine { item: Text, amount: Cost, program: Text, place: Text }
 pub data FeeLine { item: Text, amount: Cost, entry: Int? = none }  // Entries count from 1.
 
 pub fn Line.amount(self) -> Money {
   match self {
     :ship(ship) => ship.amount
+    :work(work) => work.amount
     :fee(fee) => fee.amount
   }
 }
