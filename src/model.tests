@@ -38,7 +38,10 @@ pub data Model {
   requested: [Int; 3] = [0; 3],
   requested_delays: [Int; 3] = [0; 3],
   work: [Int; 3] = [0; 3],
+  jobs: List<(Member, Place, Int)> = [],
+  skipped: List<Place> = [],
   log: List<Entry> = [],
+  askers: List<Member?> = [],  // one for each log entry
   departures: List<Departure> = [],
   diversion: List<Size> = [],  // the departures of the one that's under way, which aren't settled
   diverted_by: Member? = none,
@@ -55,11 +58,14 @@ fn Model.miles(self) -> Int {
 }
 
 // What the whole voyage will have cost, apart from work, if nothing else changes.
-fn Model.forecast(self) -> Int { @miles() * @plan.cents_per_mile + @delay_costs }
+pub fn Model.forecast(self) -> Int { @miles() * @plan.cents_per_mile + @delay_costs }
 
 fn Model.arrive(edit self, place: Place, work: Work) {
   @behind.push(place)
-  for (member, cents) in work { @work[Int(member)] += cents }
+  for (member, cents) in work {
+    @work[Int(member)] += cents
+    @jobs.push((member, place, cents))
+  }
 }
 
 fn Model.pull_out(edit self, choice: u8) -> Place {
@@ -91,6 +97,7 @@ fn Model.apply(edit self, step: Step) {
     }
     :skip(choice, by) => {
       place = @pull_out(choice)
+      @skipped.push(place)
       @log.push(skip(place.name, reason(by)))
       by
     }
@@ -103,6 +110,7 @@ fn Model.apply(edit self, step: Step) {
     }
   }
 
+  @askers.push(asker)
   is_diverting = step is :detour(_, _, _) | :early_call(_, _, _)
   if step is :call(_) or (is_diverting and asker != @diverted_by) { @end_diversion() }
   if step is :call(_) { return }
@@ -156,7 +164,7 @@ pub fn model_of(plan: Plan, steps: [Step], turns_back: Bool) -> Model {
 }
 
 // Hands out the spare cents one at a time, each to whoever is then owed the most.
-fn apportion(cents: Int, weights: [Int]) -> List<Int> {
+pub fn apportion(cents: Int, weights: [Int]) -> List<Int> {
   if cents == 0 { return [0, 0, 0] }
   whole = weights.sum()
   var parts = weights.map(weight => cents * weight / whole)
@@ -196,12 +204,17 @@ pub fn Model.voyage(self) -> Voyage {
   }
 }
 
-fn Model.expect_bills(self, settled: Settlement, planned: Int) {
-  shares = @plan.shares.map(share => Int(share))
+pub fn Model.shared_and_refunds(self) -> (List<Int>, List<Int>) {
   left = @forecast() - @requested.sum()
-  shared = apportion(max(left, 0), shares)
+  shared = apportion(max(left, 0), @plan.shares.map(share => Int(share)))
   refunds =
     apportion(max(-left, 0), List.filled_by(3, at => @requested[at] - @requested_delays[at]))
+  (shared, refunds)
+}
+
+fn Model.expect_bills(self, settled: Settlement, planned: Int) {
+  shares = @plan.shares.map(share => Int(share))
+  (shared, refunds) = @shared_and_refunds()
   planned_work = @plan.stops.flat_map(stop => stop.1)
 
   for at, bill in settled.bills {
