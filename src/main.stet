@@ -31,7 +31,7 @@ fn main() -> u8 {
   // Reading is strict, since a misspelled field would otherwise drop out of the bills unnoticed.
   voyage = json.decode_strict<Voyage>(input) catch e { return stop(bad_voyage, e.public_message()) }
   settlement = settle(voyage) catch refusal { return stop(bad_voyage, "{refusal}") }
-  finish(if options.json { json.encode(settlement) + "\n" } else { report(settlement, voyage.log) })
+  finish(if options.json { json.encode(settlement) + "\n" } else { report(settlement, voyage) })
 }
 
 // All output goes through here, so that losing any of it gives the same exit code.

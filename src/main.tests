@@ -7,6 +7,8 @@ const spring: Str = embed "../examples/spring.json"
 const spring_report: Str = embed "../examples/spring.txt"
 const recall: Str = embed "../examples/recall.json"
 const recall_report: Str = embed "../examples/recall.txt"
+const invoiced: Str = embed "../examples/invoiced.json"
+const invoiced_report: Str = embed "../examples/invoiced.txt"
 
 fn with_tool(scene: fn()) {
   scenarios.run(main, autostart: false, files: [("spring.json", spring)], scene)
@@ -30,6 +32,13 @@ test "the example is settled from a file or from standard input" with scenarios 
 test "a refund is printed, and taken off the requests" with scenarios {
   with_tool(() => {
     expect run_command("", input: recall) == CommandResult { stdout: recall_report }
+  })
+}
+
+test "an invoice's lines are printed, and the bills show the adjustment and the fees"
+    with scenarios {
+  with_tool(() => {
+    expect run_command("", input: invoiced) == CommandResult { stdout: invoiced_report }
   })
 }
 

@@ -1,15 +1,21 @@
 // A settlement as text for people to read.
-import unicode { format_table }
+import unicode { Align, format_table }
 import ./charges { Departure, Outcome }
+import ./invoice { LineOutcome, SettledInvoice, SettledLine }
 import ./money { Money }
 import ./settlement { Bill, Settlement }
-import ./voyage { Entry }
+import ./voyage { Entry, Line, Voyage }
 
-// `log` is the log of the voyage that was settled.
-pub fn report(settlement: Settlement, log: [Entry]) -> Text {
+// `voyage` is the one that was settled.
+pub fn report(settlement: Settlement, voyage: Voyage) -> Text {
   var sections = List<Text>()
   if not settlement.departures.is_empty() {
-    sections.push(departure_table(settlement.departures, log))
+    sections.push(departure_table(settlement.departures, voyage.log))
+  }
+
+  if settlement.invoice is some(invoice) and voyage.invoice is some(lines) {
+    sections.push(line_table(invoice.lines, lines))
+    sections.push(invoice_table(invoice))
   }
 
   sections.push(cost_table(settlement))
@@ -56,6 +62,38 @@ fn describe_outcome(outcome: Outcome) -> Text {
   }
 }
 
+fn line_table(settled: [SettledLine], lines: [Line]) -> Text {
+  var rows: List<List<Text>> = [["Line", "Item", "Amount", "Settled as"]]
+  for line in settled {
+    rows.push([
+      "{line.line}",
+      lines[line.line - 1].item(),
+      amount(line.amount),
+      describe_line_outcome(line.outcome),
+    ])
+  }
+
+  format_table(rows, [:right, :left, :right, :left])
+}
+
+fn describe_line_outcome(outcome: LineOutcome) -> Text {
+  match outcome {
+    :ship => "ship"
+    :shared => "shared"
+    :disputed => "disputed"
+    :charged(program) => "charge to {program}"
+  }
+}
+
+fn invoice_table(invoice: SettledInvoice) -> Text {
+  rows: List<List<Text>> = [
+    ["Invoice's total", amount(invoice.total)],
+    ["Disputed", amount(invoice.disputed)],
+    ["Log's cost", amount(invoice.logged)],
+  ]
+  format_table(rows, [:left, :right])
+}
+
 fn cost_table(settlement: Settlement) -> Text {
   var rows: List<List<Text>> = [
     ["Planned sailing", amount(settlement.planned)],
@@ -69,29 +107,30 @@ fn cost_table(settlement: Settlement) -> Text {
     amount(settlement.bills.sum(bill => bill.requested - bill.refund)),
   ])
   rows.push(["Work", amount(settlement.bills.sum(bill => bill.work))])
+  if settlement.invoice is not none {
+    rows.push(["Adjustment", amount(settlement.bills.sum(bill => bill.adjustment))])
+    rows.push(["Fees", amount(settlement.bills.sum(bill => bill.fees))])
+  }
+
   rows.push(["Ship's cost", amount(settlement.cost)])
   format_table(rows, [:left, :right])
 }
 
 fn bill_table(settlement: Settlement) -> Text {
-  var rows: List<List<Text>> = [
-    ["Program", "Shared", "Requested", "Refund", "Work", "Final bill", "Paid", "Due", "Credit"],
-  ]
-  for bill in settlement.bills { rows.push(bill_row(bill)) }
-  format_table(rows, [:left, :right, :right, :right, :right, :right, :right, :right, :right])
+  has_invoice = settlement.invoice is not none
+  var headings: List<Text> = ["Program", "Shared", "Requested", "Refund", "Work"]
+  if has_invoice { headings.extend(["Adjustment", "Fees"]) }
+  headings.extend(["Final bill", "Paid", "Due", "Credit"])
+
+  var alignments = List.filled(headings.size, Align.right)
+  alignments[0] = :left
+  format_table([headings] + settlement.bills.map(bill => bill_row(bill, has_invoice)), alignments)
 }
 
-fn bill_row(bill: Bill) -> List<Text> {
-  amounts = [
-    bill.shared,
-    bill.requested,
-    -bill.refund,
-    bill.work,
-    bill.total,
-    bill.paid,
-    bill.due,
-    bill.credit,
-  ]
+fn bill_row(bill: Bill, has_invoice: Bool) -> List<Text> {
+  var amounts: List<Money> = [bill.shared, bill.requested, -bill.refund, bill.work]
+  if has_invoice { amounts.extend([bill.adjustment, bill.fees]) }
+  amounts.extend([bill.total, bill.paid, bill.due, bill.credit])
   [bill.program] + amounts.map(amount)
 }
 

@@ -1,6 +1,8 @@
 // Reads the figures back from the printed report, as someone who checks a bill would.
+import ./invoice_model { Item, with_invoice }
 import ./model { Plan, Step, model_of }
-import ./samples { circuit_with, delay }
+import ./samples { circuit_with, delay, even_split, ship }
+import ./voyage { ShipLine }
 import ../resettle { settle }
 
 type Row = List<Text>
@@ -24,17 +26,20 @@ fn expect_departures(table: Str, departures: [Departure]) {
     == departures.map(departure => ("{departure.entry}", "{departure.miles}", departure.amount))
 }
 
-fn expect_bills(rows: [Row], bills: [Bill]) {
+fn expect_bills(rows: [Row], bills: [Bill], has_invoice: Bool) {
   expect rows.map(row => row[0]) == bills.map(bill => bill.program)
   for at, row in rows {
+    var figures = row[1..].map(cell => figure(cell))
+    (adjustment, fees) = if has_invoice { (figures.remove(4), figures.remove(4)) } else { (0, 0) }
     [shared, requested, refund, work, total, paid, due, credit] =
-      row[1..].map(cell => figure(cell)) else panic("a bill has eight figures")
-    expect shared + requested + refund + work == total
+      figures else panic("a bill has eight other figures")
+    expect shared + requested + refund + work + adjustment + fees == total
     expect paid + due - credit == total
 
     bill = bills[at]
     expect (shared, requested, -refund, work)
       == (bill.shared, bill.requested, bill.refund, bill.work)
+    expect (adjustment, fees) == (bill.adjustment, bill.fees)
     expect (paid, due, credit) == (bill.paid, bill.due, bill.credit)
   }
 }
@@ -43,11 +48,18 @@ fn expect_costs(table: Str, bills: [Row], settled: Settlement) {
   costs = Map.of(rows_of(table), row => (row[0], figure(row[1])))
   expect costs.has("Savings refunded") == (settled.refund > 0)
   refunded = costs.get("Savings refunded") else 0
+  has_invoice = settled.invoice is not none
+  expect (costs.has("Adjustment"), costs.has("Fees")) == (has_invoice, has_invoice)
+  (adjustment, fees) = (costs.get("Adjustment") else 0, costs.get("Fees") else 0)
 
   // The table adds up from top to bottom.
   expect costs["Planned sailing"] + costs["Weather losses"] + costs["Savings"] + refunded
     == costs["Shared by all"]
-  expect costs["Shared by all"] + costs["Requested, less refunds"] + costs["Work"]
+  expect costs["Shared by all"]
+      + costs["Requested, less refunds"]
+      + costs["Work"]
+      + adjustment
+      + fees
     == costs["Ship's cost"]
 
   // Its lines are the totals of the bills' columns.
@@ -55,7 +67,11 @@ fn expect_costs(table: Str, bills: [Row], settled: Settlement) {
   expect costs["Requested, less refunds"] == column_total(bills, 2) + column_total(bills, 3)
   expect refunded == -column_total(bills, 3)
   expect costs["Work"] == column_total(bills, 4)
-  expect costs["Ship's cost"] == column_total(bills, 5)
+  if has_invoice {
+    expect (adjustment, fees) == (column_total(bills, 5), column_total(bills, 6))
+  }
+
+  expect costs["Ship's cost"] == column_total(bills, if has_invoice { 7 } else { 5 })
 
   expect (costs["Planned sailing"], costs["Weather losses"], -costs["Savings"])
     == (settled.planned, settled.weather, settled.savings)
@@ -68,14 +84,59 @@ test "the printed figures are the settlement's, and add up" (
 ) {
   voyage = model_of(plan, steps, turns_back).voyage()
   settled = settle(voyage)
-  printed = report(settled, voyage.log)
+  printed = report(settled, voyage)
   tables = printed.split_text("\n\n").list()
   expect tables.size == if settled.departures.is_empty() { 2 } else { 3 }
 
   if tables.size == 3 { expect_departures(tables[0], settled.departures) }
   bills = rows_of(tables[tables.size - 1])[1..]
-  expect_bills(bills, settled.bills)
+  expect_bills(bills, settled.bills, has_invoice: false)
   expect_costs(tables[tables.size - 2], bills, settled)
+}
+
+test "with an invoice, the printed bills add up to its undisputed lines" (
+  plan: Plan,
+  steps: List<Step>,
+  turns_back: Bool,
+  items: List<Item>,
+  adjustment: i16,
+) {
+  voyage = with_invoice(model_of(plan, steps, turns_back), items, adjustment)
+  settled = settle(voyage)
+  invoice = settled.invoice else panic("the voyage has an invoice")
+  printed = report(settled, voyage)
+  tables = printed.split_text("\n\n").list()
+  expect tables.size == if settled.departures.is_empty() { 4 } else { 5 }
+
+  if tables.size == 5 { expect_departures(tables[0], settled.departures) }
+  bills = rows_of(tables[tables.size - 1])[1..]
+  expect_bills(bills, settled.bills, has_invoice: true)
+  expect_costs(tables[tables.size - 2], bills, settled)
+
+  lines = rows_of(tables[tables.size - 4])[1..]
+  expect lines.map(row => (row[0], figure(row[2]), row[3] == "disputed"))
+    == invoice.lines.map(line => ("{line.line}", line.amount, line.outcome is :disputed))
+  disputed = column_total(lines.filter(row => row[3] == "disputed"), 2)
+  expect rows_of(tables[tables.size - 3]).map(row => figure(row[1]))
+    == [column_total(lines, 2), disputed, invoice.logged]
+  expect column_total(bills, 7) == column_total(lines, 2) - disputed
+}
+
+test "the operator's words can't add a row to the report" {
+  line = ShipLine { item: "Fuel\n2  Credit", amount: 5 }
+  voyage = Voyage { ..even_split([], []), invoice: [:ship(line)] }
+  expect rows_of(report(settle(voyage), voyage))[1..3]
+    == [["1", "Fuel\u{fffd}2", "Credit", "5.00", "ship"], []]
+}
+
+test "the largest and the lowest line are printed in full" {
+  (most, least) = (ship(Money.units(Int.max_value())), ship(Money.units(Int.min_value())))
+  voyage = Voyage { ..even_split([], []), invoice: [most, least, most, ship(0.01)] }
+  rows = rows_of(report(settle(voyage), voyage))
+  expect rows[2] == ["2", "Charter", "-92,233,720,368,547,758.08", "ship"]
+  for name in ["Invoice's total", "Adjustment", "Ship's cost"] {
+    expect rows.has([name, "92,233,720,368,547,758.07"])
+  }
 }
 
 test "the largest figures are printed in full" {
@@ -86,7 +147,7 @@ test "the largest figures are printed in full" {
   voyage.programs[0].paid = Money.units(most)
 
   largest = "92,233,720,368,547,758.07"
-  rows = rows_of(report(settle(voyage), voyage.log))
+  rows = rows_of(report(settle(voyage), voyage))
   expect rows[1]
     == ["1", "delay (for wave)", "9,223,372,036,854,775,807", largest, "charge to wave"]
   expect rows.has(["Ship's cost", largest])

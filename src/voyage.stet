@@ -81,6 +81,14 @@ pub data ShipLine { item: Text, amount: Money }
 pub data WorkLine { item: Text, amount: Cost, program: Text, place: Text }
 pub data FeeLine { item: Text, amount: Cost, entry: Int? = none }  // Entries count from 1.
 
+pub fn Line.item(self) -> Str {
+  match self {
+    :ship(ship) => ship.item
+    :work(work) => work.item
+    :fee(fee) => fee.item
+  }
+}
+
 pub fn Line.amount(self) -> Money {
   match self {
     :ship(ship) => ship.amount
