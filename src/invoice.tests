@@ -13,7 +13,7 @@ const usual_log: List<Entry> = [
 
 // By the usual log alone, the ship's cost is 2,300.00. Tide's bill is 800.00, of which 600.00 is
 // sailing, and wave's is 1,500.00, of which 1,100.00 is sailing.
-fn invoiced(take invoice: List<Line>?, take log: List<Entry> = usual_log) -> Voyage {
+pub fn invoiced(take invoice: List<Line>?, take log: List<Entry> = usual_log) -> Voyage {
   var voyage = even_split(["A", "B", "C", "Port"], log)
   voyage.stops[0].work = job("tide", 200)
   voyage.stops[1].work = job("wave", 300)

@@ -1,5 +1,6 @@
 // These tests run the real main on a simulated machine.
 import server/scenarios { CommandResult, run_command, start_command }
+import ./invoice { invoiced }
 import ./problems { Refusal }
 import ./samples { call, detour, even_split }
 
@@ -7,7 +8,7 @@ const spring: Str = embed "../examples/spring.json"
 const spring_report: Str = embed "../examples/spring.txt"
 const recall: Str = embed "../examples/recall.json"
 const recall_report: Str = embed "../examples/recall.txt"
-const invoiced: Str = embed "../examples/invoiced.json"
+const with_invoice: Str = embed "../examples/invoiced.json"
 const invoiced_report: Str = embed "../examples/invoiced.txt"
 
 fn with_tool(scene: fn()) {
@@ -38,7 +39,7 @@ test "a refund is printed, and taken off the requests" with scenarios {
 test "an invoice's lines are printed, and the bills show the adjustment and the fees"
     with scenarios {
   with_tool(() => {
-    expect run_command("", input: invoiced) == CommandResult { stdout: invoiced_report }
+    expect run_command("", input: with_invoice) == CommandResult { stdout: invoiced_report }
   })
 }
 
@@ -66,6 +67,83 @@ test "the settlement can be printed as JSON" with scenarios {
   with_tool(() => {
     expect run_command("--json", input: short_voyage) == CommandResult { stdout: expected + "\n" }
   })
+}
+
+// Settles the voyage of src/invoice.tests, with this as its invoice.
+fn run_with_invoice(invoice: Str) -> CommandResult {
+  input = json.encode(invoiced(none)).trim_suffix("}") + `,"invoice":` + invoice + "}"
+  run_command("--json", input)
+}
+
+const charter: Str = `{"kind": "ship", "item": "Charter, all in", "amount": 2300}`
+
+test "an invoice is read, and its outcomes are printed, as JSON" with scenarios {
+  lines = [
+    charter,
+    `{"kind": "work", "item": "Crane", "amount": 260, "program": "tide", "place": "A"}`,
+    `{"kind": "work", "item": "Crane", "amount": 400, "program": "tide", "place": "C"}`,
+    `{"kind": "fee", "item": "Pilot", "amount": 80, "entry": 2}`,
+    `{"kind": "fee", "item": "Dues", "amount": 50}`,
+    `{"kind": "ship", "item": "Off hire", "amount": -30}`,
+  ]
+  ending = `"work":400.00,"adjustment":110.00,"fees":105.00,"total":1715.00,"agreed":1000.00,`
+    + `"paid":1000.00,"due":715.00,"credit":0.00}],`
+    + `"invoice":{"total":3060.00,"disputed":400.00,"logged":2300.00,"lines":[`
+    + `{"line":1,"amount":2300.00,"outcome":"ship"},`
+    + `{"line":2,"amount":260.00,"outcome":{"charged":"tide"}},`
+    + `{"line":3,"amount":400.00,"outcome":"disputed"},`
+    + `{"line":4,"amount":80.00,"outcome":{"charged":"wave"}},`
+    + `{"line":5,"amount":50.00,"outcome":"shared"},`
+    + `{"line":6,"amount":-30.00,"outcome":"ship"}]}}`
+  with_tool(() => {
+    printed = run_with_invoice("[" + lines.join(",") + "]").stdout
+    expect printed.starts_with(`{"cost":2660.00,`)
+    expect printed.last_bytes(ending.size + 1) == ending + "\n"
+  })
+}
+
+test "an invoice of null is the same as none" with scenarios {
+  with_tool(() => {
+    expect run_with_invoice("null")
+      == CommandResult { stdout: json.encode(settle(invoiced(none))) + "\n" }
+  })
+}
+
+test "a bad invoice line is refused, with where and why" with scenarios {
+  (fields, message) = each(
+    (
+      `"work", "amount": 1, "program": "surf", "place": "C"`,
+      `invoice line 2: no program is named "surf"`,
+    ),
+    (
+      `"work", "amount": 1, "program": "tide", "place": "Y"`,
+      `invoice line 2: "Y" is neither the start nor in the log`,
+    ),
+    (`"fee", "amount": 1, "entry": 0`, "invoice line 2: the log has no entry 0"),
+    (`"fee", "amount": 1, "entry": 6`, "invoice line 2: the log has no entry 6"),
+    (`"fee", "amount": -0.01`, `"invoice[1].amount": can't be negative`),
+    (
+      `"work", "amount": -0.01, "program": "tide", "place": "C"`,
+      `"invoice[1].amount": can't be negative`,
+    ),
+    (`"work", "amount": 1, "program": "tide"`, `"invoice[1].place": is needed`),
+    (`"work", "amount": 1, "place": "A"`, `"invoice[1].program": is needed`),
+    (`"ship"`, `"invoice[1].amount": is needed`),
+  )
+  invoice = "[" + charter + `, {"item": "Extra", "kind": ` + fields + "}]"
+  with_tool(() => { expect run_with_invoice(invoice) == refused(message) })
+}
+
+test "an invoice is refused if it has no ship line, or is too low" with scenarios {
+  (invoice, message) = each(
+    ("[]", "the invoice needs at least one ship line"),
+    (`[{"kind": "fee", "item": "Dues", "amount": 50}]`, "the invoice needs at least one ship line"),
+    (
+      `[{"kind": "ship", "item": "Charter", "amount": 599.99}]`,
+      "the invoice is too low to cover the work and requested delays",
+    ),
+  )
+  with_tool(() => { expect run_with_invoice(invoice) == refused(message) })
 }
 
 test "a bad voyage is refused, with where and why" with scenarios {
@@ -171,7 +249,7 @@ test "any command line exits with 3 if, and only if, it had output to lose" with
 
 // Changes one byte of a valid input, or truncates the input there.
 test "damaged input is refused, or its bills still add up" (position: u16, new_byte: u8?) {
-  var input = copy spring.bytes
+  var input = copy each(spring, with_invoice).bytes
   index = Int(position) % input.size
   if new_byte is some(byte) { input[index] = byte } else { input.truncate(index) }
   damaged = json.decode_strict<Voyage>(input) catch json.Error(_) { return }

@@ -33,6 +33,29 @@ PYTHON
 grep -qx "Ship's cost 290,000.00" report
 [ "$(grep -c '^p[0-9]* 2,500.00 200.00 0.00 200.00 2,900.00 3,300.00 0.00 400.00$' report)" = 100 ]
 
+# The same voyage with an invoice of 50,001 lines. It has 2.00 of work at each station, in place of
+# the 1.00 that was logged, and a fee of 0.50 for each detour and skip. Its ship line is 1,000.00
+# over the log's miles.
+python3 - > invoiced.json <<'PYTHON'
+import json
+
+voyage = json.load(open("voyage.json"))
+invoice = [{"kind": "ship", "item": "Charter", "amount": 271_000}]
+for stop in voyage["stops"]:
+    where = {"program": stop["work"][0]["program"], "place": stop["place"]}
+    invoice.append({"kind": "work", "item": "Crane", "amount": 2, **where})
+for number, entry in enumerate(voyage["log"], 1):
+    if "reason" in entry:
+        invoice.append({"kind": "fee", "item": "Pilot", "amount": 0.5, "entry": number})
+print(json.dumps({**voyage, "invoice": invoice}))
+PYTHON
+
+"$PROGRAM" invoiced.json | tr -s ' ' > report
+grep -qx 'Disputed 20,000.00' report
+grep -qx "Ship's cost 321,000.00" report
+bill='2,500.00 200.00 0.00 400.00 10.00 100.00 3,210.00 3,300.00 0.00 90.00'
+[ "$(grep -c "^p[0-9]* $bill$" report)" = 100 ]
+
 code=0
 head -c 1000 voyage.json | "$PROGRAM" > out 2> err || code=$?
 [ "$code" = 1 ]
