@@ -4,6 +4,7 @@ pub module
 import ./src/charges
 import ./src/distances
 import ./src/invoice
+import ./src/invoice_rules
 import ./src/lemmas
 import ./src/money { is_within_a_cent }
 import ./src/problems
@@ -42,26 +43,38 @@ pub type Money = money.Money
 pub type Refusal = problems.Refusal
 pub type Problem = problems.Problem
 
-// Works out each program's final bill and credit. Most claims' terms are in src/rules.stet.
+// Works out each program's final bill and credit. Most claims' terms are in src/rules.stet and
+// src/invoice_rules.stet.
 pub fn settle(trip: Voyage) -> Settlement fails Refusal {
   spec log = trip.log
   spec programs = trip.programs
+  spec is_sound = rules.is_sound(trip)
+    and if trip.invoice is some(lines) { invoice_rules.is_sound(lines, trip) }
 
   claim never panics
 
   // A voyage is refused if something is wrong with it, and otherwise only for its size.
-  claim if rules.is_sound(trip) {
-    succeeds or fails Refusal { problem: :too_large, .. }
-  } else {
-    fails
-  }
+  claim if is_sound { succeeds or fails Refusal { problem: :too_large, .. } } else { fails }
 
   // That size is what 64 bits hold.
-  claim if rules.is_sound(trip) and rules.always_fits(trip) { succeeds }
+  claim if is_sound
+      and rules.always_fits(trip)
+      and (if trip.invoice is some(lines) {
+        invoice_rules.invoice_total(lines) <= Int.max_value()
+      }) {
+    succeeds
+  }
 
   // If a refusal blames a log entry, it's the first one that's wrong.
   claim if fails Refusal { problem: why, entry: some(number), .. } {
     why is :too_large or rules.is_first_fault(trip, number)
+  }
+
+  // If it blames an invoice line, that's the first one that's wrong, and the log is sound.
+  claim if fails Refusal { line: some(number), .. } {
+    rules.is_sound(trip)
+      and trip.invoice is some(lines)
+      and invoice_rules.is_first_wrong_line(number, lines, trip)
   }
 
   // The log kept to the route as it stood, and left no stop on it.
@@ -89,11 +102,92 @@ pub fn settle(trip: Voyage) -> Settlement fails Refusal {
   }
 
   claim if succeeds {
-    result.cost.units == rules.ship_cost(trip, log)
-      and result.bills.sum(bill => bill.total.units) == result.cost.units
+    result.bills.sum(bill => bill.total.units) == result.cost.units
   }
 
-  // A bill has the program's share, its own requests and the work done for it, and nothing else.
+  // Without an invoice, that's the log's cost, and a program pays for the work that's logged for
+  // it.
+  claim if succeeds and trip.invoice is none {
+    result.invoice is none
+      and result.cost.units == rules.ship_cost(trip, log)
+      and every bill in result.bills {
+        bill.work.units == rules.cost_to(bill.program, rules.work_done(log))
+          and bill.adjustment == 0
+          and bill.fees == 0
+      }
+  }
+
+  // With one, it's the lines that aren't disputed. Each line is listed, with what became of it.
+  claim if succeeds and trip.invoice is some(lines) {
+    result.invoice is some(listed)
+      and invoice_rules.describes(listed, lines, trip)
+      and result.cost.units == listed.total.units - listed.disputed.units
+  }
+
+  // A program pays its own work lines and fees, its work that no line replaced, and its share of
+  // the other fees.
+  claim if succeeds and trip.invoice is some(lines) {
+    every i, bill in result.bills {
+      bill.work.units == invoice_rules.work_billed_to(bill.program, lines, log)
+        and is_within_a_cent(
+          bill.fees.units - invoice_rules.fees_charged_to(bill.program, lines, log),
+          invoice_rules.total_with(:shared, lines, log),
+          programs[i].share,
+          programs.sum(program => program.share),
+        )
+    }
+  }
+
+  // The adjustment is divided by each program's sailing, or by the shares if there's none.
+  claim if succeeds and trip.invoice is some(lines) {
+    adjustment = invoice_rules.adjustment(lines, trip)
+    all_sailing = invoice_rules.all_sailing(trip)
+    result.bills.sum(bill => bill.adjustment.units) == adjustment
+      and every i, bill in result.bills {
+        sailing = bill.shared.units
+          + bill.requested.units
+          - bill.refund.units
+          - rules.delays_for(trip, log, bill.program)
+        if all_sailing > 0 {
+          is_within_a_cent(bill.adjustment.units, adjustment, sailing, all_sailing)
+        } else {
+          is_within_a_cent(
+            bill.adjustment.units,
+            adjustment,
+            programs[i].share,
+            programs.sum(program => program.share),
+          )
+        }
+      }
+  }
+
+  // Ship lines alone that come to the log's cost are accepted, and add nothing to any bill.
+  claim if trip.invoice is some(lines) and invoice_rules.matches_log(lines, trip) {
+    (if rules.is_sound(trip) and rules.always_fits(trip) { succeeds })
+      and if succeeds {
+        every bill in result.bills {
+          bill.work.units == rules.cost_to(bill.program, rules.work_done(log))
+            and bill.adjustment == 0
+            and bill.fees == 0
+        }
+      }
+  } by {
+    if trip.invoice is some(lines) { invoice_rules.a_match_adds_nothing(lines, trip) }
+  }
+
+  // Work that's invoiced at a place where the ship never was is disputed, so nobody pays for it.
+  claim if succeeds and trip.invoice is some(lines) and result.invoice is some(listed) {
+    every at, line in lines {
+      if line is :work(work) and not invoice_rules.was_ever_at(work.place, trip) {
+        listed.lines[at].outcome is :disputed
+      }
+    }
+  } by {
+    if trip.invoice is some(lines) { invoice_rules.unvisited_work_is_disputed(lines, trip) }
+  }
+
+  // A bill has the program's share, its own requests, its work, its adjustment and its fees, and
+  // nothing else.
   claim if succeeds {
     every i, bill in result.bills {
       is_within_a_cent(
@@ -103,8 +197,8 @@ pub fn settle(trip: Voyage) -> Settlement fails Refusal {
         programs.sum(program => program.share),
       )
         and bill.requested.units == rules.requested_by(trip, log, bill.program)
-        and bill.work.units == rules.cost_to(bill.program, rules.work_done(log))
-        and bill.total == bill.shared + bill.requested - bill.refund + bill.work
+        and bill.total
+          == bill.shared + bill.requested - bill.refund + bill.work + bill.adjustment + bill.fees
     }
   }
 
@@ -140,10 +234,12 @@ pub fn settle(trip: Voyage) -> Settlement fails Refusal {
     }
   }
 
-  // No refund pays for a delay: a bill covers the program's work and the delays that it asked for.
+  // Whatever is refunded or adjusted, a bill covers the program's work, its fees and the delays
+  // that it asked for.
   claim if succeeds {
     every bill in result.bills {
-      bill.total.units >= bill.work.units + rules.delays_for(trip, log, bill.program)
+      bill.total.units
+        >= bill.work.units + bill.fees.units + rules.delays_for(trip, log, bill.program)
     }
   }
 
@@ -162,7 +258,7 @@ pub fn settle(trip: Voyage) -> Settlement fails Refusal {
   // Nobody makes money from the voyage, or gets back more than it was charged.
   claim if succeeds {
     every bill in result.bills {
-      0 <= bill.work <= bill.total and 0 <= bill.refund <= bill.requested
+      0 <= bill.work <= bill.total and bill.fees >= 0 and 0 <= bill.refund <= bill.requested
     }
   }
 
@@ -185,10 +281,10 @@ pub fn settle(trip: Voyage) -> Settlement fails Refusal {
       == result.planned.units + rules.cost_of(rules.work_planned(trip.stops))
   }
 
-  // If the ship kept to the plan, nobody's part of the sailing moves by even a cent.
+  // If the ship kept to the plan, nobody's part of the logged sailing moves by even a cent.
   claim if succeeds and result.departures.is_empty() {
     every bill in result.bills {
-      bill.total.units - bill.work.units
+      bill.total.units - bill.work.units - bill.adjustment.units - bill.fees.units
         == bill.agreed.units - rules.cost_to(bill.program, rules.work_planned(trip.stops))
     }
   }

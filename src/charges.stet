@@ -87,7 +87,7 @@ pub fn assign_changes(voyage: Voyage, changes: [Change]) -> Charges {
       and result.are_itemized(voyage, voyage.log)
   }
 
-  claim succeeds or fails Refusal { problem: :too_large, .. }
+  claim succeeds or fails Refusal { problem: :too_large, entry: _, line: none }
   claim if rules.totals_fit(voyage, voyage.log) { succeeds }
 
   var charges = Charges {

@@ -1,9 +1,11 @@
 // Applies the operator's invoice, once the log has been settled.
+import ./invoice_rules
 import ./ledger { Ledger, charge_jobs, no_charges }
-import ./money { Money, add_up, minus, plus, split }
+import ./money { Money, add_up, cents, is_within_a_cent, minus, plus, split }
 import ./problems { Problem, Refusal }
+import ./rules
 import ./sites { Sites, sites_in }
-import ./voyage { Line, Voyage, find_program }
+import ./voyage { Line, Voyage, find_program, has_distinct_names }
 
 // What the programs pay for, apart from their sailing and delays as the log prices them. A list of
 // amounts has one for each program, in the voyage's order.
@@ -30,6 +32,17 @@ pub data SettledLine {
 
 pub type LineOutcome = ship | shared | disputed | charged(program: Text)
 
+// Whether the costs account for all of the ship's cost but the log's miles and delays, and none of
+// them takes more off a bill than its sailing.
+pub spec fn Costs.balance(self, voyage: Voyage, sailing: [Money]) -> Bool {
+  sailing.size == @work.size == @adjustments.size == @fees.size
+    and @total.units
+      == rules.cost_behind(voyage, voyage.log) + cents(@work) + cents(@adjustments) + cents(@fees)
+    and every i in 0..sailing.size {
+      @work[i] >= 0 and @fees[i] >= 0 and @adjustments[i].units + sailing[i].units >= 0
+    }
+}
+
 pub fn costs_by_log(voyage: Voyage, ledger: Ledger) -> Costs {
   nothing = no_charges(voyage.programs)
   Costs { total: ledger.cost, work: ledger.work, adjustments: nothing, fees: nothing }
@@ -37,23 +50,93 @@ pub fn costs_by_log(voyage: Voyage, ledger: Ledger) -> Costs {
 
 // `sailing` is each program's shared part and requests, less its refund and its requested delays.
 pub fn costs_by_invoice(voyage: Voyage, lines: [Line], ledger: Ledger, sailing: [Money]) -> Costs {
+  spec programs = voyage.programs
+  spec log = voyage.log
+  spec adjustment = invoice_rules.adjustment(lines, voyage)
+  spec all_shares = programs.sum(program => program.share)
+
+  proved require rules.is_sound(voyage) and ledger.follows(voyage, log)
+  proved require sailing.size == programs.size and every part in sailing { part >= 0 }
+  proved require cents(sailing) == invoice_rules.all_sailing(voyage)
+
+  claim if invoice_rules.is_sound(lines, voyage) {
+    succeeds or fails Problem.too_large
+  } else {
+    fails
+  }
+
+  claim if invoice_rules.is_sound(lines, voyage)
+      and invoice_rules.invoice_total(lines) <= Int.max_value() {
+    succeeds
+  }
+
+  claim if fails Refusal { problem: _, entry, line } {
+    entry is none
+      and line is some(number)
+      and invoice_rules.is_first_wrong_line(number, lines, voyage)
+  }
+
+  claim if succeeds {
+    result.balance(voyage, sailing) and cents(result.adjustments) == adjustment
+  }
+
+  claim if succeeds {
+    result.invoice is some(invoice)
+      and invoice_rules.describes(invoice, lines, voyage)
+      and result.total.units == invoice.total.units - invoice.disputed.units
+  }
+
+  claim if succeeds {
+    every i, program in programs {
+      result.work[i].units == invoice_rules.work_billed_to(program.name, lines, log)
+    }
+  }
+
+  claim if succeeds {
+    every i, program in programs {
+      is_within_a_cent(
+        result.fees[i].units - invoice_rules.fees_charged_to(program.name, lines, log),
+        invoice_rules.total_with(:shared, lines, log),
+        program.share,
+        all_shares,
+      )
+    }
+  }
+
+  claim if succeeds {
+    every i, program in programs {
+      if cents(sailing) > 0 {
+        is_within_a_cent(result.adjustments[i].units, adjustment, sailing[i].units, cents(sailing))
+      } else {
+        is_within_a_cent(result.adjustments[i].units, adjustment, program.share, all_shares)
+      }
+    }
+  }
+
+  proof invoice_rules.each_entry_is_known(voyage, log)
+  proof invoice_rules.outcomes_add_up(lines, log)
+  proof invoice_rules.work_left_is_logged(lines, log, log.size)
+  prove log[..log.size] == log
+  prove programs.sum(program => rules.delays_for(voyage, log, program.name)) >= 0
   settled = judge_lines(voyage, lines)
   if not lines.any(line => line is :ship(_)) { fail Problem.no_ship_line }
+  prove cents(settled.map(line => line.amount)) == invoice_rules.invoice_total(lines)
+  prove every outcome: LineOutcome {
+    settled.sum(line => if line.outcome == outcome { line.amount.units } else { 0 })
+      == invoice_rules.total_with(outcome, lines, log)
+  }
+
+  prove every line in lines {
+    if invoice_rules.outcome_of(line, log) is :charged(name) { rules.is_known(name, programs) }
+  }
+
   total = add_up(settled.map(line => line.amount))
   disputed = total_of(settled, :disputed)
 
   var work = work_not_replaced(voyage, lines)
   covered = plus(minus(ledger.cost, add_up(ledger.work)), add_up(work))
   var fees = split(total_of(settled, :shared), voyage.shares())
-  for at, line in settled {
-    :charged(name) = line.outcome else continue
-    payer = find_program(voyage.programs, name)
-    if lines[at] is :work(_) {
-      work[payer] = plus(work[payer], line.amount)
-    } else {
-      fees[payer] = plus(fees[payer], line.amount)
-    }
-  }
+  charge_lines(edit work, edit fees, voyage, lines, settled)
 
   Costs {
     total: minus(total, disputed),
@@ -65,6 +148,13 @@ pub fn costs_by_invoice(voyage: Voyage, lines: [Line], ledger: Ledger, sailing: 
 }
 
 fn judge_lines(voyage: Voyage, lines: [Line]) -> List<SettledLine> {
+  claim succeeds == every line in lines { invoice_rules.is_known_line(line, voyage) }
+  claim if succeeds { invoice_rules.lists(result, lines, voyage.log) }
+  claim succeeds or fails Refusal { problem: _, entry: none, line: some(_) }
+  claim if fails Refusal { line: some(number), .. } {
+    invoice_rules.is_first_wrong_line(number, lines, voyage)
+  }
+
   sites = sites_in(voyage.log)
   var settled = List<SettledLine>()
   for at, line in lines {
@@ -76,6 +166,11 @@ fn judge_lines(voyage: Voyage, lines: [Line]) -> List<SettledLine> {
 }
 
 fn judge(voyage: Voyage, sites: Sites, line: Line) -> LineOutcome {
+  proved require sites.follow(voyage.log)
+
+  claim succeeds == invoice_rules.is_known_line(line, voyage)
+  claim if succeeds { result == invoice_rules.outcome_of(line, voyage.log) }
+
   match line {
     :ship(_) => :ship
     :work(work) => {
@@ -104,21 +199,126 @@ fn judge(voyage: Voyage, sites: Sites, line: Line) -> LineOutcome {
 }
 
 fn total_of(lines: [SettledLine], outcome: LineOutcome) -> Money {
+  spec sum = lines.sum(line => if line.outcome == outcome { line.amount.units } else { 0 })
+
+  claim if Int.min_value() <= sum <= Int.max_value() {
+    succeeds and result.units == sum
+  } else {
+    fails :too_large
+  }
+
   add_up(lines.map(line => if line.outcome == outcome { line.amount } else { 0 }))
+}
+
+// Adds each line that's charged to a program to its work or its fees.
+fn charge_lines(
+  edit work: List<Money>,
+  edit fees: List<Money>,
+  voyage: Voyage,
+  lines: [Line],
+  settled: [SettledLine],
+) {
+  spec programs = voyage.programs
+  spec log = voyage.log
+
+  proved require work.size == fees.size == programs.size and has_distinct_names(programs)
+  proved require invoice_rules.lists(settled, lines, log)
+  proved require every line in lines {
+    if invoice_rules.outcome_of(line, log) is :charged(name) { rules.is_known(name, programs) }
+  }
+
+  claim work.size == fees.size == programs.size
+  claim if succeeds {
+    every i, program in programs {
+      work[i].units == (old work)[i].units + invoice_rules.work_charged_to(program.name, lines, log)
+        and fees[i].units
+          == (old fees)[i].units + invoice_rules.fees_charged_to(program.name, lines, log)
+    }
+  }
+
+  claim if succeeds {
+    cents(work) + cents(fees)
+      == cents(old work) + cents(old fees) + invoice_rules.total_charged(lines, log)
+  }
+
+  claim succeeds or fails :too_large
+  claim if (old work).all(part => part >= 0)
+      and (old fees).all(part => part >= 0)
+      and cents(old work) + cents(old fees) + invoice_rules.total_charged(lines, log)
+        <= Int.max_value() {
+    succeeds
+  }
+
+  for at, line in settled {
+    invariant work.size == fees.size == programs.size
+    invariant every i, program in programs {
+      work[i].units
+          == (old work)[i].units + invoice_rules.work_charged_to(program.name, lines[..at], log)
+        and fees[i].units
+          == (old fees)[i].units + invoice_rules.fees_charged_to(program.name, lines[..at], log)
+    }
+
+    invariant cents(work) + cents(fees)
+      == cents(old work) + cents(old fees) + invoice_rules.total_charged(lines[..at], log)
+
+    :charged(name) = line.outcome else continue
+    payer = find_program(voyage.programs, name)
+    if lines[at] is :work(_) {
+      work[payer] = plus(work[payer], line.amount)
+    } else {
+      fees[payer] = plus(fees[payer], line.amount)
+    }
+  }
 }
 
 // Each program's logged work, apart from any at a place where it has a work line. A disputed line
 // needs no exception, since its program has no work logged there.
 fn work_not_replaced(voyage: Voyage, lines: [Line]) -> List<Money> {
+  spec left = invoice_rules.work_left(lines, voyage.log)
+
+  proved require has_distinct_names(voyage.programs)
+    and rules.knows_its_programs(voyage, voyage.log)
+  proved require rules.cost_of(rules.work_done(voyage.log)) <= Int.max_value()
+
+  claim succeeds and result.size == voyage.programs.size and cents(result) == rules.cost_of(left)
+  claim if succeeds {
+    every i, program in voyage.programs { result[i].units == rules.cost_to(program.name, left) }
+  }
+
   var replaced = Set<(Text, Text)>()
   for line in lines {
     if line is :work(work) { replaced.add((work.program, work.place)) }
   }
 
+  prove every site: (Text, Text) {
+    replaced.has(site)
+      == lines.any(line => line is :work(work) and work.program == site.0 and work.place == site.1)
+  }
+
+  proof invoice_rules.each_entry_is_known(voyage, voyage.log)
   var amounts = no_charges(voyage.programs)
-  for entry in voyage.log {
+  for at, entry in voyage.log {
+    invariant amounts.size == voyage.programs.size and every i, program in voyage.programs {
+      amounts[i].units
+        == rules.cost_to(program.name, invoice_rules.work_left(lines, voyage.log[..at]))
+    }
+
+    invariant cents(amounts) == rules.cost_of(invoice_rules.work_left(lines, voyage.log[..at]))
+
+    proof invoice_rules.work_left_is_logged(lines, voyage.log, at + 1)
+    prove voyage.log[..at + 1][..at] == voyage.log[..at]
     place = entry.place() else continue
     jobs = entry.work().filter(job => not replaced.has((job.program, place)))
+    prove every job in entry.work() {
+      replaced.has((job.program, place)) == invoice_rules.is_replaced(job.program, entry, lines)
+    }
+
+    prove jobs == invoice_rules.jobs_of(entry)
+      .filter(job => not invoice_rules.is_replaced(job.program, entry, lines))
+    prove invoice_rules.work_left(lines, voyage.log[..at + 1])
+      == invoice_rules.work_left(lines, voyage.log[..at]) + jobs
+    prove rules.are_for_known(jobs, voyage.programs)
+    prove amounts.all(amount => amount >= 0)
     _ = charge_jobs(edit amounts, voyage.programs, jobs)
   }
 
@@ -127,6 +327,28 @@ fn work_not_replaced(voyage: Voyage, lines: [Line]) -> List<Money> {
 
 // Divides what the ship lines come to beyond the logged costs that they cover.
 fn split_adjustment(billed: Money, covered: Money, sailing: [Money], shares: [Int]) -> List<Money> {
+  spec amount = billed.units - covered.units
+
+  proved require sailing.size == shares.size and cents(sailing) <= covered.units
+  proved require every part in sailing { part >= 0 }
+  proved require (every share in shares { share >= 0 }) and shares.sum() > 0
+
+  claim if -amount <= cents(sailing) { succeeds } else { fails :invoice_too_low }
+  claim if succeeds { result.size == sailing.size and cents(result) == amount }
+  claim if succeeds {
+    every i in 0..sailing.size { result[i].units + sailing[i].units >= 0 }
+  }
+
+  claim if succeeds {
+    every i in 0..sailing.size {
+      if cents(sailing) > 0 {
+        is_within_a_cent(result[i].units, amount, sailing[i].units, cents(sailing))
+      } else {
+        is_within_a_cent(result[i].units, amount, shares[i], shares.sum())
+      }
+    }
+  }
+
   all_sailing = add_up(sailing)
   if billed < minus(covered, all_sailing) { fail Problem.invoice_too_low }
 

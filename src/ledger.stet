@@ -44,6 +44,7 @@ pub fn replay(voyage: Voyage) -> Ledger {
 
   claim if rules.is_sound(voyage) { succeeds or fails Refusal { problem: :too_large, .. } }
   claim if rules.is_sound(voyage) and rules.always_fits(voyage) { succeeds }
+  claim never (fails Refusal { line: some(_), .. })
   claim if fails Refusal { problem: why, entry: some(number), .. } {
     why is :too_large or rules.is_first_fault(voyage, number)
   }

@@ -14,8 +14,20 @@ pub fn times(price: Money, count: Int) -> Money {
 
 // Only the whole sum has to fit, so the order of the amounts doesn't matter.
 pub fn add_up(amounts: [Money]) -> Money {
+  claim if Int.min_value() <= cents(amounts) <= Int.max_value() {
+    succeeds and result.units == cents(amounts)
+  } else {
+    fails :too_large
+  }
+
   var sum: i128 = 0
-  for amount in amounts { sum += amount.units }
+  for at, amount in amounts {
+    // No list is long enough to fill 128 bits.
+    invariant sum == cents(amounts[..at]) and at * Int.min_value() <= sum <= at * Int.max_value()
+
+    sum += amount.units
+  }
+
   Money.units(Int.of(sum) else fail Problem.too_large)
 }
 

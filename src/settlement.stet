@@ -2,6 +2,7 @@
 import json { Json }
 import ./charges { Departure, assign_changes }
 import ./invoice { Costs, SettledInvoice, costs_by_invoice, costs_by_log }
+import ./invoice_rules
 import ./ledger { charge_jobs, no_charges, replay }
 import ./lemmas
 import ./money { Cost, Money, cents, is_within_a_cent, minus, plus, split, times }
@@ -75,12 +76,31 @@ pub fn work_out(voyage: Voyage) -> Settlement {
     and agreed.all(amount => amount >= 0)
   parts = split(shared, shares)
   refunds = split_refund(refund, charges.refundable)
+  prove rules.is_sound(voyage)
+  prove cents(charges.requested) - cents(charges.refundable)
+    == voyage.programs.sum(program => rules.delays_for(voyage, voyage.log, program.name))
+  prove cents(charges.refundable) <= cents(charges.requested)
+  prove cents(parts) + cents(charges.requested) - cents(refunds)
+    == rules.cost_behind(voyage, voyage.log)
+  prove cents(ledger.work) >= 0
+  sailing = sailing_of(parts, charges.refundable, refunds)
+  prove cents(sailing) == invoice_rules.all_sailing(voyage)
+  prove cents(sailing) >= 0
+  prove every i, program in voyage.programs {
+    sailing[i].units
+      == parts[i].units
+        + charges.requested[i].units
+        - refunds[i].units
+        - rules.delays_for(voyage, voyage.log, program.name)
+  }
+
   costs = if voyage.invoice is some(lines) {
-    costs_by_invoice(voyage, lines, ledger, sailing_of(parts, charges.refundable, refunds))
+    costs_by_invoice(voyage, lines, ledger, sailing)
   } else {
     costs_by_log(voyage, ledger)
   }
 
+  prove costs.balance(voyage, sailing)
   bills = write_bills(voyage.programs, charges.requested, costs, parts, refunds, agreed)
 
   Settlement {
@@ -98,8 +118,29 @@ pub fn work_out(voyage: Voyage) -> Settlement {
 
 // What each program pays for sailing. That leaves out its requested delays, as `refundable` does.
 fn sailing_of(shared: [Money], refundable: [Money], refunds: [Money]) -> List<Money> {
+  proved require shared.size == refundable.size == refunds.size
+  proved require every i in 0..shared.size { shared[i] >= 0 and 0 <= refunds[i] <= refundable[i] }
+  proved require cents(shared) + cents(refundable) - cents(refunds) <= Int.max_value()
+
+  claim succeeds
+    and result.size == shared.size
+    and cents(result) == cents(shared) + cents(refundable) - cents(refunds)
+    and every i, part in result {
+      part.units == shared[i].units + refundable[i].units - refunds[i].units
+    }
+
   var sailing = List<Money>()
-  for at, part in shared { sailing.push(plus(part, minus(refundable[at], refunds[at]))) }
+  for at, part in shared {
+    invariant sailing.size == at
+      and cents(sailing) == cents(shared[..at]) + cents(refundable[..at]) - cents(refunds[..at])
+
+    prove cents(refunds[..at]) <= cents(refundable[..at])
+      and cents(refunds[at + 1..]) <= cents(refundable[at + 1..])
+    prove part.units <= cents(shared)
+    prove refundable[at].units - refunds[at].units <= cents(refundable) - cents(refunds)
+    sailing.push(plus(part, minus(refundable[at], refunds[at])))
+  }
+
   sailing
 }
 
@@ -113,19 +154,31 @@ fn write_bills(
   agreed: [Money],
 ) -> List<Bill> {
   spec work = costs.work
+  spec adjustments = costs.adjustments
+  spec fees = costs.fees
 
   proved require programs.size == shared.size == refunds.size == agreed.size
-  proved require programs.size == requested.size == work.size
+  proved require programs.size == requested.size == work.size == adjustments.size == fees.size
   proved require every i in 0..programs.size { 0 <= refunds[i] <= requested[i] }
   proved require every i in 0..programs.size { shared[i] >= 0 and work[i] >= 0 and agreed[i] >= 0 }
+  proved require every i in 0..programs.size {
+    fees[i] >= 0
+      and shared[i].units + requested[i].units - refunds[i].units + adjustments[i].units >= 0
+  }
 
   claim if succeeds {
     result.size == programs.size
       and result.sum(bill => bill.requested.units) == cents(requested)
       and result.sum(bill => bill.refund.units) == cents(refunds)
       and result.sum(bill => bill.agreed.units) == cents(agreed)
+      and result.sum(bill => bill.adjustment.units) == cents(adjustments)
       and result.sum(bill => bill.total.units)
-        == cents(shared) + cents(requested) - cents(refunds) + cents(work)
+        == cents(shared)
+          + cents(requested)
+          - cents(refunds)
+          + cents(work)
+          + cents(adjustments)
+          + cents(fees)
   }
 
   claim if succeeds {
@@ -133,7 +186,9 @@ fn write_bills(
       bill.program == programs[i].name
         and (bill.shared, bill.refund, bill.agreed) == (shared[i], refunds[i], agreed[i])
         and (bill.requested, bill.work) == (requested[i], work[i])
-        and bill.total == bill.shared + bill.requested - bill.refund + bill.work
+        and (bill.adjustment, bill.fees) == (adjustments[i], fees[i])
+        and bill.total
+          == bill.shared + bill.requested - bill.refund + bill.work + bill.adjustment + bill.fees
         and bill.paid == (programs[i].paid else bill.agreed)
         and bill.paid + bill.due - bill.credit == bill.total
         and min(bill.due, bill.credit) == 0
@@ -141,18 +196,30 @@ fn write_bills(
   }
 
   claim succeeds or fails :too_large
-  claim if cents(shared) + cents(requested) + cents(work) <= Int.max_value() { succeeds }
+  spec at_sea_in_all = cents(shared) + cents(requested) - cents(refunds)
+  claim if at_sea_in_all <= Int.max_value()
+      and at_sea_in_all + cents(work) + cents(adjustments) + cents(fees) <= Int.max_value() {
+    succeeds
+  }
 
   var bills = List<Bill>()
   for at, program in programs {
     invariant bills.size == at
     invariant bills.sum(bill => bill.total.units)
-      == cents(shared[..at]) + cents(requested[..at]) - cents(refunds[..at]) + cents(work[..at])
+      == cents(shared[..at])
+        + cents(requested[..at])
+        - cents(refunds[..at])
+        + cents(work[..at])
+        + cents(adjustments[..at])
+        + cents(fees[..at])
 
     // No part is more than its list's total, so a bill fits if the totals do.
     prove shared[at].units <= cents(shared)
-      and requested[at].units <= cents(requested)
+      and requested[at].units - refunds[at].units <= cents(requested) - cents(refunds)
       and work[at].units <= cents(work)
+      and fees[at].units <= cents(fees)
+    prove shared[at].units + requested[at].units - refunds[at].units + adjustments[at].units
+      <= at_sea_in_all + cents(adjustments)
     at_sea = plus(shared[at], minus(requested[at], refunds[at]))
     total = plus(plus(at_sea, costs.adjustments[at]), plus(costs.work[at], costs.fees[at]))
     paid = program.paid else agreed[at]

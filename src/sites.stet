@@ -1,4 +1,5 @@
 // What the log says about each place, so that a long invoice needn't search it for every line.
+import ./invoice_rules { has_work, is_in_log, is_skipped }
 import ./voyage { Entry }
 
 pub data Sites {
@@ -7,9 +8,19 @@ pub data Sites {
   worked: Set<(Text, Text)> = Set(),  // each program, with a place where it has work
 }
 
+pub spec fn Sites.follow(self, log: [Entry]) -> Bool {
+  (every place: Text { @named.has(place) == is_in_log(place, log) })
+    and (every place: Text { @skipped.has(place) == is_skipped(place, log) })
+    and every site: (Text, Text) { @worked.has(site) == has_work(site.0, site.1, log) }
+}
+
 pub fn sites_in(log: [Entry]) -> Sites {
+  claim result.follow(log)
+
   var sites = Sites {}
-  for entry in log {
+  for at, entry in log {
+    invariant sites.follow(log[..at])
+
     place = entry.place() else continue
     sites.named.add(place)
     if entry is :skip(_) { sites.skipped.add(place) }
