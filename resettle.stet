@@ -105,8 +105,7 @@ pub fn settle(trip: Voyage) -> Settlement fails Refusal {
     result.bills.sum(bill => bill.total.units) == result.cost.units
   }
 
-  // Without an invoice, that's the log's cost, and a program pays for the work that's logged for
-  // it.
+  // Without an invoice, that's the log's cost, and each program pays for its logged work.
   claim if succeeds and trip.invoice is none {
     result.invoice is none
       and result.cost.units == rules.ship_cost(trip, log)

@@ -306,7 +306,6 @@ fn work_not_replaced(voyage: Voyage, lines: [Line]) -> List<Money> {
     invariant cents(amounts) == rules.cost_of(invoice_rules.work_left(lines, voyage.log[..at]))
 
     proof invoice_rules.work_left_is_logged(lines, voyage.log, at + 1)
-    prove voyage.log[..at + 1][..at] == voyage.log[..at]
     place = entry.place() else continue
     jobs = entry.work().filter(job => not replaced.has((job.program, place)))
     prove every job in entry.work() {
@@ -315,10 +314,6 @@ fn work_not_replaced(voyage: Voyage, lines: [Line]) -> List<Money> {
 
     prove jobs == invoice_rules.jobs_of(entry)
       .filter(job => not invoice_rules.is_replaced(job.program, entry, lines))
-    prove invoice_rules.work_left(lines, voyage.log[..at + 1])
-      == invoice_rules.work_left(lines, voyage.log[..at]) + jobs
-    prove rules.are_for_known(jobs, voyage.programs)
-    prove amounts.all(amount => amount >= 0)
     _ = charge_jobs(edit amounts, voyage.programs, jobs)
   }
 

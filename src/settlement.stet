@@ -77,6 +77,8 @@ pub fn work_out(voyage: Voyage) -> Settlement {
   parts = split(shared, shares)
   refunds = split_refund(refund, charges.refundable)
   prove rules.is_sound(voyage)
+
+  // What's charged but can't be refunded is the requested delays, so the rest is all sailing.
   prove cents(charges.requested) - cents(charges.refundable)
     == voyage.programs.sum(program => rules.delays_for(voyage, voyage.log, program.name))
   prove cents(charges.refundable) <= cents(charges.requested)
@@ -156,6 +158,7 @@ fn write_bills(
   spec work = costs.work
   spec adjustments = costs.adjustments
   spec fees = costs.fees
+  spec at_sea_in_all = cents(shared) + cents(requested) - cents(refunds)
 
   proved require programs.size == shared.size == refunds.size == agreed.size
   proved require programs.size == requested.size == work.size == adjustments.size == fees.size
@@ -173,12 +176,7 @@ fn write_bills(
       and result.sum(bill => bill.agreed.units) == cents(agreed)
       and result.sum(bill => bill.adjustment.units) == cents(adjustments)
       and result.sum(bill => bill.total.units)
-        == cents(shared)
-          + cents(requested)
-          - cents(refunds)
-          + cents(work)
-          + cents(adjustments)
-          + cents(fees)
+        == at_sea_in_all + cents(work) + cents(adjustments) + cents(fees)
   }
 
   claim if succeeds {
@@ -196,7 +194,6 @@ fn write_bills(
   }
 
   claim succeeds or fails :too_large
-  spec at_sea_in_all = cents(shared) + cents(requested) - cents(refunds)
   claim if at_sea_in_all <= Int.max_value()
       and at_sea_in_all + cents(work) + cents(adjustments) + cents(fees) <= Int.max_value() {
     succeeds
