@@ -31,7 +31,8 @@ The first prints:
     climate  39,472.50       0.00    0.00  16,450.50   55,923.00  58,545.00       0.00  2,622.00
     carbon   26,315.00       0.00    0.00       0.00   26,315.00  36,030.00       0.00  9,715.00
 
-[examples/recall.txt](examples/recall.txt) is the report of a voyage that has a refund.
+[examples/recall.txt](examples/recall.txt) is the report of a voyage that has a refund, and
+[examples/invoiced.txt](examples/invoiced.txt) is that of the voyage above with an invoice.
 
 It exits with 1 if the voyage is refused, 2 for a wrong option or unreadable input, and 3 if its
 output was lost.
@@ -39,7 +40,7 @@ output was lost.
 ## A voyage
 
 [examples/spring.json](examples/spring.json) is a whole one. Money has two decimal places, and miles
-and shares are whole numbers. None may be negative.
+and shares are whole numbers. None may be negative, except an invoice's ship line.
 
 | Field | What it holds |
 |-|-|
@@ -48,6 +49,7 @@ and shares are whole numbers. None may be negative.
 | `start`, `stops` | The agreed route, including the port where it ends. A stop has a `place`, and may have `work`, a list of `program` and `cost` |
 | `distances` | The miles from place to place. One direction serves for both, unless both are given |
 | `log` | What happened, in order. It has to account for every stop |
+| `invoice` | Optional. The lines that the operator billed, as in [examples/invoiced.json](examples/invoiced.json) |
 
 | A log entry's `event` | The ship | Its other fields |
 |-|-|-|
@@ -58,6 +60,14 @@ and shares are whole numbers. None may be negative.
 | `delay` | sailed extra miles, or waited | `reason`, `miles`, and the wait's `cost` |
 
 A reason is `"weather"` or `{"request": "PROGRAM"}`. A call that lists no work is billed for none.
+
+An invoice line has a `kind`, an `item`, which is the operator's words for it, and an `amount`.
+
+| A line's `kind` | It's for | Its other fields |
+|-|-|-|
+| `ship` | the charter, the fuel or a credit. An invoice needs at least one | |
+| `work` | one program's work at one place, which is the start or in the log | `program`, `place` |
+| `fee` | anything else, such as port dues | `entry`, a log entry's number, if it's for one |
 
 ## How it's settled
 
@@ -75,12 +85,33 @@ A reason is `"weather"` or `{"request": "PROGRAM"}`. A call that lists no work i
   was charged for diversions and skips. Its requested delays count for nothing in that.
 - A program's credit is whatever it paid beyond its final bill.
 
+If there's an invoice, the log is settled first, and then its lines apply:
+
+- A program pays its work lines, and they replace any work that's logged for it at that place. But if
+  the log skips the place and has no work there for the program, the line is *disputed*. It's listed,
+  and nobody pays it.
+- A fee for an entry that a program requested goes to that program, even if the entry was a saving.
+  The other fees are added up, and divided by the agreed shares.
+- The ship lines cover the log's miles and delays, and the logged work that no line replaced. What
+  they come to beyond that is the *adjustment*, which may be negative. It's divided in proportion to
+  each program's *sailing*: its shared part and requests, less its refund and its requested delays.
+  If nobody has any sailing, it's divided by the agreed shares.
+- An invoice is refused as too low if a negative adjustment is larger than all of the sailing.
+- The ship's cost is the invoice's total, less its disputed lines. The agreed amounts and the
+  departures don't change.
+
+Each bill has an `adjustment` and `fees`, which are 0.00 without an invoice. With one, the settlement
+has an `invoice`, with its `total`, the `disputed` sum, the log's cost as `logged`, and its `lines`.
+Each has its number as `line`, its `amount` and an `outcome`, which is `"ship"`, `"shared"`,
+`"disputed"` or `{"charged": "PROGRAM"}`.
+
 [NOTES.md](NOTES.md) has what the spec left open, what its owner has decided, and the finer rules.
 
 ## The library
 
 Add it with `stet add DIR ocean/resettle`, where DIR is this folder. [resettle.stet](resettle.stet)
-lists its types. `settle` fails with a `Refusal`, which says what's wrong and in which log entry.
+lists its types. `settle` fails with a `Refusal`, which says what's wrong, and in which log entry or
+invoice line.
 
 ```stet
 import ocean/resettle { Program, Stop, Visit, Voyage, settle }
@@ -102,24 +133,26 @@ fn main() {
 ## What's proved, and what's tested
 
 The claims are on `settle` in [resettle.stet](resettle.stet), which is the one that callers and the
-command use. Most of their terms are in src/rules.stet.
+command use. Most of their terms are in src/rules.stet and src/invoice_rules.stet.
 
 **Proved of every settlement:**
 
-- The final bills add up to the ship's cost, to the cent. That cost is the log's miles at the agreed
-  price, plus its delays and work. A bill is the program's part of the shared costs, plus its
-  requests and its work, less its refund.
+- The final bills add up to the ship's cost, to the cent. A bill is the program's part of the shared
+  costs, plus its requests, work, adjustment and fees, less its refund.
+- Without an invoice, the ship's cost is the log's miles at the agreed price, plus its delays and
+  work, and there's no adjustment or fee.
 - The requests on a program's bill are exactly what each of its own diversions, skips and delays
   added, with nothing for one that added nothing or saved. A diversion counts as a whole, and each
   entry is measured against the route as it then stood. Another program's request can still move its
   bill, by ending its diversion, by changing what a later departure adds or saves, or through a
-  refund.
+  refund or an adjustment.
 - If the ship kept to its plan but for one unbroken run of detours and early calls for one reason,
   the requests and weather losses come to just what the sailing went over its plan. The savings are
   just what it came in under.
-- Each agreed stop was made or skipped, and never both. A program pays for just the work that was
-  logged for it where the ship stopped. So it pays for none at a skipped stop, and can only pay for
-  work at that place if the log has a detour there, or the route has another stop there.
+- Each agreed stop was made or skipped, and never both. Without an invoice, a program pays for just
+  the work that was logged for it where the ship stopped. So it pays for none at a skipped stop, and
+  can only pay for work at that place if the log has a detour there, or the route has another stop
+  there.
 - The list of departures has each of the log's departures once, in order, with its entry, miles,
   amount and who bears it. The items charged to a program add up to the requests on its bill, and
   the rest add up to the weather losses and the savings.
@@ -129,8 +162,22 @@ command use. Most of their terms are in src/rules.stet.
 - The agreed amounts add up to the planned sailing and the planned work, to the cent.
 - There's a refund only when there are no shared costs left. It's divided in proportion to the
   charges for diversions and skips, to within a cent, and nobody gets back more than it was charged.
-- A bill is never less than the program's work and its requested delays, so none is negative.
+- A bill is never less than the program's work, fees and requested delays, so none is negative.
 - What a program paid, plus what's due, less its credit, is its bill. It never both owes and has credit.
+
+**Proved of every settlement that has an invoice:**
+
+- The ship's cost is the sum of the lines that aren't disputed. Each line is listed once, in order,
+  with its number, its amount and the outcome that the rules above give it. The total, the disputed
+  sum and the log's cost are exact.
+- A program's work is exactly its undisputed work lines, and its logged work that no line replaced.
+  A work line at a place where the ship never was is always disputed.
+- Its fees are those for the entries that it requested, and its share of the others to within a cent.
+- The adjustments add up to what the ship lines come to beyond what they cover. Each is less than a
+  cent from its exact part, by sailing, or by the shares if there's no sailing.
+- Ship lines alone that come to the log's cost give nobody an adjustment or a fee, and leave each
+  program's work as it was logged. That the spare cents of the log's own costs fall as they do
+  without the invoice is only tested.
 
 **Proved of which voyages are settled.** A voyage is *sound* if:
 
@@ -139,20 +186,24 @@ command use. Most of their terms are in src/rules.stet.
 - each call is at the next stop, each early call or skip is of a stop that's still ahead, and no stop
   is left at the end
 - the table has each leg that was sailed, and each leg of the route as it stood at any time
+- any invoice has a ship line, isn't too low, and names only those programs, the start, and the log's
+  places and entries
 
 Every other voyage is refused, so a missing distance never counts as 0 miles. A sound one is settled
 if its totals fit in 64 bits: the voyage's length in miles at every point, and in cents the planned
 sailing, the planned work, the logged work and every entry's amount that's above zero, all added
-together. Beyond that it's either settled by the same rules or refused as too large, which is found
-at run time. If any other refusal names a log entry, that's the first entry that's wrong. `settle`
-never panics.
+together. Any invoice's total has to fit too. Beyond that it's either settled by the same rules or
+refused as too large, which is found at run time. If any other refusal names a log entry, that's the
+first entry that's wrong. If one names an invoice line, that's the first line that's wrong, and the
+rest of the voyage is sound. `settle` never panics.
 
 **Where the proofs stop.** They start from a `Voyage` and end at a `Settlement` or a `Refusal`. They
-assume the claims of Stet's standard library, and that memory and time don't run out. Negative money,
-miles and shares are refused at run time, as the JSON is read. A caller in Stet that builds a `Voyage`
-with one is stopped by a panic before it reaches `settle`.
+assume the claims of Stet's standard library, and that memory and time don't run out. Negative miles,
+shares and money, other than a ship line's, are refused at run time, as the JSON is read. A caller in
+Stet that builds a `Voyage` with one is stopped by a panic before it reaches `settle`.
 
-**Only tested:** which problem a refusal names, its words, and that it names an entry when there is
-one; who gets a spare cent; reading and writing JSON; the printed report; and the command's exit
-codes. Generated voyages are compared with a slow model, and their reports are read back and added
-up. A script settles a voyage of 30,000 stations, and a diversion of 60,000 entries.
+**Only tested:** which problem a refusal names, its words, and that it names an entry or a line when
+there is one; who gets a spare cent; reading and writing JSON; the printed report; and the command's
+exit codes. Generated voyages and invoices are compared with a slow model, and their reports are read
+back and added up. A script settles a voyage of 30,000 stations, an invoice of 50,001 lines, and a
+diversion of 60,000 entries.
