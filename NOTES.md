@@ -2,11 +2,11 @@
 
 ## Open questions about the spec
 
-- **Should a work line be charged if the ship both skipped its place and stopped there?** That takes
-  a detour, or a route that stops there twice. A line names a place and not a visit, so the ticket's
-  rule is followed to the letter. If the log has any work there for the program, even of 0.00, it
-  pays all of its lines there, though one might be for the stop that was given up. If not, they're
-  all disputed, as is work at the start if the return to that port was skipped.
+- **May a cap cut a bill below the program's own work, fees and requested delays?** The ticket on
+  caps cuts every bill to its cap, but rule 9 says that no bill is less than those, and the ticket
+  doesn't name that rule. So rule 9 is kept: such a bill is cut only as far as those costs, and
+  **stays over its cap**. With 200.00 of work and a cap of 150.00, the bill is 200.00. The other
+  choice is to drop rule 9 for a program with a cap, so that the others pay for its work and delays.
 
 ## Rules that must always hold
 
@@ -19,11 +19,13 @@
 5. Nobody makes money from the voyage: no bill is negative.
 6. Whatever a program paid beyond its bill comes back as credit, and nothing else does.
 7. The itemized departures, and the figures in the printed report, add up to the bills.
-8. A voyage is refused only if something is wrong with it or its invoice, or its totals don't fit in
-   64 bits.
-9. No refund or adjustment pays for a delay. A program's bill is never less than its work, its fees
-   and its requested delays.
+8. A voyage is refused only if something is wrong with it or its invoice, its totals don't fit in 64
+   bits, or a bill is cut and no program without a cap has a share.
+9. No refund, adjustment or cap pays for a delay. A program's bill is never less than its work, its
+   fees and its requested delays.
 10. An invoice of ship lines alone that comes to the log's cost changes no bill.
+11. If no bill is over its cap, every bill is as it would be with no caps.
+12. A program that has a cap never pays more because of anyone's cap.
 
 ## Other rules
 
@@ -42,6 +44,10 @@ The owner has decided these:
   would have paid for it.
 - No bill is negative, so savings beyond all of the shared costs are refunded.
 - The only reasons are weather and one program's request. A breakdown has to be logged as weather.
+- A work line names a place and not a visit, even if the ship both skipped that place and stopped
+  there. README.md gives that limit.
+- A cap applies last, to the whole bill. So it can take off what a program was charged for a
+  diversion or a skip, though the bill still lists that charge in full.
 
 These are the program's own choices:
 
@@ -70,3 +76,6 @@ These are the program's own choices:
 - An invoice is refused as too large after it's checked for a wrong line and for a ship line, and
   before it's checked for being too low. Only whole totals have to fit, so the order of the lines
   doesn't matter.
+- A cap of 0.00 is a cap.
+- A bill that's over its cap, but is all work, fees and requested delays, has nothing to cut. So it
+  needs nobody to take a cut, and doesn't get the voyage refused.

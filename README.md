@@ -90,6 +90,11 @@ If there's an invoice, the log is settled first, and then its lines apply:
 - A program pays its work lines, and they replace any work that's logged for it at that place. But if
   the log skips the place and has no work there for the program, the line is *disputed*. It's listed,
   and nobody pays it.
+- A work line names a place and not a visit. That's a limit where the ship both skipped a place and
+  stopped there, on a detour or because the route has it twice. If the log has any work there for the
+  program, even of 0.00, it pays all of its lines there, though one might be for the stop that was
+  given up. If not, they're all disputed, as is work at the start if the return to that port was
+  skipped.
 - A fee for an entry that a program requested goes to that program, even if the entry was a saving.
   The other fees are added up, and divided by the agreed shares.
 - The ship lines cover the log's miles and delays, and the logged work that no line replaced. What
