@@ -62,7 +62,7 @@ test "the settlement can be printed as JSON" with scenarios {
     + `{"entry":1,"miles":2,"amount":3.00,"outcome":{"charged":"tide"}},`
     + `{"entry":2,"miles":0,"amount":0.00,"outcome":"weather_loss"}],`
     + `"bills":[{"program":"tide","shared":15.00,"requested":3.00,"refund":0.00,"work":0.00,`
-    + `"adjustment":0.00,"fees":0.00,"total":18.00,"agreed":15.00,`
+    + `"adjustment":0.00,"fees":0.00,"transfer":0.00,"total":18.00,"agreed":15.00,`
     + `"paid":20.00,"due":0.00,"credit":2.00}]}`
   with_tool(() => {
     expect run_command("--json", input: short_voyage) == CommandResult { stdout: expected + "\n" }
@@ -86,8 +86,8 @@ test "an invoice is read, and its outcomes are printed, as JSON" with scenarios 
     `{"kind": "fee", "item": "Dues", "amount": 50}`,
     `{"kind": "ship", "item": "Off hire", "amount": -30}`,
   ]
-  ending = `"work":400.00,"adjustment":110.00,"fees":105.00,"total":1715.00,"agreed":1000.00,`
-    + `"paid":1000.00,"due":715.00,"credit":0.00}],`
+  ending = `"work":400.00,"adjustment":110.00,"fees":105.00,"transfer":0.00,"total":1715.00,`
+    + `"agreed":1000.00,"paid":1000.00,"due":715.00,"credit":0.00}],`
     + `"invoice":{"total":3060.00,"disputed":400.00,"logged":2300.00,"lines":[`
     + `{"line":1,"amount":2300.00,"outcome":"ship"},`
     + `{"line":2,"amount":260.00,"outcome":{"charged":"tide"}},`

@@ -8,6 +8,9 @@ pub fn plus(a: Money, b: Money) -> Money { a.checked_add(b) else fail Problem.to
 
 pub fn minus(a: Money, b: Money) -> Money { a.checked_sub(b) else fail Problem.too_large }
 
+// How far `amount` is above `limit`, or 0 if it isn't.
+pub fn excess(amount: Money, limit: Money) -> Money { max(minus(amount, limit), 0) }
+
 pub fn times(price: Money, count: Int) -> Money {
   Money.units(price.units.checked_mul(count) else fail Problem.too_large)
 }

@@ -27,6 +27,7 @@ pub type Problem =
   | unknown_entry(number: Int)
   | no_ship_line
   | invoice_too_low
+  | nobody_takes_cuts
 
 Problem is Shown {
   fn text(self) -> Text {
@@ -44,6 +45,7 @@ Problem is Shown {
       :unknown_entry(number) => "the log has no entry {number}"
       :no_ship_line => "the invoice needs at least one ship line"
       :invoice_too_low => "the invoice is too low to cover the work and requested delays"
+      :nobody_takes_cuts => "nobody can take what's over the caps"
     }
   }
 }

@@ -13,11 +13,13 @@ test message {
   :unknown_entry(6)         => "the log has no entry 6"
   :no_ship_line             => "the invoice needs at least one ship line"
   :invoice_too_low          => "the invoice is too low to cover the work and requested delays"
+  :nobody_takes_cuts        => "nobody can take what's over the caps"
 }
 
 fn names_in(problem: Problem) -> List<Text> {
   match problem {
     :too_large | :no_shares | :unknown_entry(_) | :no_ship_line | :invoice_too_low => []
+    :nobody_takes_cuts => []
     :repeated_program(name) | :unknown_program(name) => [name]
     :not_ahead(place) | :unfinished(place) | :unknown_place(place) => [place]
     :no_distance(one, other) | :not_next(one, other) => [one, other]

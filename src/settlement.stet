@@ -1,11 +1,12 @@
 // Turns a voyage into a final bill for each program.
 import json { Json }
+import ./caps { apply_caps }
 import ./charges { Departure, assign_changes }
 import ./invoice { Costs, SettledInvoice, costs_by_invoice, costs_by_log }
 import ./invoice_rules
 import ./ledger { charge_jobs, no_charges, replay }
 import ./lemmas
-import ./money { Cost, Money, cents, is_within_a_cent, minus, plus, split, times }
+import ./money { Cost, Money, cents, excess, is_within_a_cent, minus, plus, split, times }
 import ./rules
 import ./voyage { Program, Voyage, check_programs, has_distinct_names }
 
@@ -29,7 +30,8 @@ pub data Bill {
   work: Money,        // the work that was done for it, as any invoice leaves it
   adjustment: Money,  // its part of what the invoice's ship lines came to beyond the log
   fees: Money,        // the fees for its own requests, and its share of the others
-  total: Money,       // shared + requested - refund + work + adjustment + fees
+  transfer: Money,    // its part of what caps cut from other bills, or if negative, its own cut
+  total: Money,       // shared + requested - refund + work + adjustment + fees + transfer
   agreed: Money,      // what the total would have been if all had gone to plan
   paid: Money,
   due: Money,
@@ -103,7 +105,8 @@ pub fn work_out(voyage: Voyage) -> Settlement {
   }
 
   prove costs.balance(voyage, sailing)
-  bills = write_bills(voyage.programs, charges.requested, costs, parts, refunds, agreed)
+  uncapped = write_bills(voyage.programs, charges.requested, costs, parts, refunds, agreed)
+  bills = apply_caps(voyage.programs, uncapped, sailing)
 
   Settlement {
     cost: costs.total,
@@ -146,7 +149,7 @@ fn sailing_of(shared: [Money], refundable: [Money], refunds: [Money]) -> List<Mo
   sailing
 }
 
-// Each list has one amount for each program.
+// The bills as they are before any cap. Each list has one amount for each program.
 fn write_bills(
   programs: [Program],
   requested: [Money],
@@ -228,11 +231,12 @@ fn write_bills(
       work: costs.work[at],
       adjustment: costs.adjustments[at],
       fees: costs.fees[at],
+      transfer: 0,
       total,
       agreed: agreed[at],
       paid,
-      due: max(minus(total, paid), 0),
-      credit: max(minus(paid, total), 0),
+      due: excess(total, paid),
+      credit: excess(paid, total),
     })
   }
 

@@ -21,6 +21,7 @@ pub data Program {
   name: Text,
   share: Share,        // in proportion to the others' shares, whatever they add up to
   paid: Cost? = none,  // what it paid ahead, if that wasn't the agreed amount
+  cap: Cost? = none,   // the most that it can pay, if it's on a fixed grant
 }
 
 pub data Stop { place: Text, work: List<Job> = [] }

@@ -1,0 +1,131 @@
+import ./problems { Refusal }
+import ./samples { call, delay, detour, fee, home, job, ship, work }
+import ./voyage { Stop, Voyage }
+import ../resettle { Settlement, settle }
+
+// With no caps, the bills are 1,000.00, 400.00 and 400.00, and 200.00 of tide's is work. The agreed
+// amounts are 700.00, 250.00 and 250.00.
+pub fn capped(tide: Cost? = none, wave: Cost? = none, surf: Cost? = none) -> Voyage {
+  Voyage {
+    cost_per_mile: 10,
+    programs: [
+      Program { name: "tide", share: 2, cap: tide },
+      Program { name: "wave", share: 1, cap: wave },
+      Program { name: "surf", share: 1, cap: surf },
+    ],
+    start: "Port",
+    stops: [Stop { place: "A", work: job("tide", 200) }, Stop { place: "Port" }],
+    distances: Map.of_pairs([("Port", Map.of_pairs([("A", 50)]))]),
+    log: [call("A", job("tide", 200)), delay(:weather, 0, 600), home],
+  }
+}
+
+fn totals(settled: Settlement) -> List<Money> { settled.bills.map(bill => bill.total) }
+
+fn transfers(settled: Settlement) -> List<Money> { settled.bills.map(bill => bill.transfer) }
+
+const nobody_takes_cuts: Refusal = Refusal { problem: :nobody_takes_cuts }
+
+fn refusal_of(voyage: Voyage) -> Refusal? {
+  _ = settle(voyage) catch refusal { return refusal }
+  none
+}
+
+test "with no caps, nothing is transferred" {
+  settled = settle(capped())
+  expect totals(settled) == [1000, 400, 400]
+  expect transfers(settled) == [0, 0, 0]
+  expect settled.bills.map(bill => bill.paid) == [700, 250, 250]
+}
+
+test "a bill is cut to its cap, and the others make up the difference" {
+  settled = settle(capped(tide: 700))
+  expect transfers(settled) == [-300, 150, 150]
+  expect totals(settled) == [700, 550, 550]
+  expect settled.bills.map(bill => (bill.due, bill.credit)) == [(0, 0), (300, 0), (300, 0)]
+  expect settled.bills.map(bill => (bill.agreed, bill.paid)) == [(700, 700), (250, 250), (250, 250)]
+  expect settled.bills[0].shared == 800
+}
+
+test "a cap that no bill is over changes nothing" {
+  voyage = each(capped(tide: 1000), capped(tide: 5000), capped(1000, 400, 400))
+  expect settle(voyage) == settle(capped())
+}
+
+test "a tied spare cent of the cuts goes to the program that's listed first" {
+  expect transfers(settle(capped(tide: 999.99))) == [-0.01, 0.01, 0]
+}
+
+test "the cuts are divided by the agreed shares" {
+  settled = settle(capped(surf: 300))
+  expect transfers(settled) == [66.67, 33.33, -100]
+  expect totals(settled) == [1066.67, 433.33, 300]
+}
+
+test "a program with a cap takes none of the cuts, even if it has room" {
+  expect transfers(settle(capped(tide: 700, surf: 450))) == [-300, 300, 0]
+}
+
+test "several cuts are added up, and a cap below what was paid gives a credit" {
+  settled = settle(capped(tide: 700, surf: 100))
+  expect transfers(settled) == [-300, 600, -300]
+  expect totals(settled) == [700, 1000, 100]
+  expect settled.bills.map(bill => bill.credit) == [0, 0, 150]
+}
+
+test "a cap applies after the invoice" {
+  settled = settle(Voyage { ..capped(tide: 900), invoice: [ship(2200), fee(40)] })
+  expect settled.bills.map(bill => (bill.adjustment, bill.fees))
+    == [(200, 20), (100, 10), (100, 10)]
+  expect transfers(settled) == [-320, 160, 160]
+  expect totals(settled) == [900, 670, 670]
+}
+
+test "a cut is refused if no program without a cap has a share" {
+  expect refusal_of(capped(999.99, 400, 400)) == nobody_takes_cuts
+
+  var voyage = capped(999.99, 400, 400)
+  voyage.programs.push(Program { name: "kelp", share: 0 })
+  expect refusal_of(voyage) == nobody_takes_cuts
+}
+
+test "any other refusal comes before one for the caps" {
+  voyage = capped(0, 0, 0)
+  most = Money.units(Int.max_value())
+  expect refusal_of(Voyage { ..voyage, log: [] }) == Refusal { problem: :unfinished("A") }
+  expect refusal_of(Voyage { ..voyage, invoice: [ship(199.99)] })
+    == Refusal { problem: :invoice_too_low }
+  expect refusal_of(Voyage { ..voyage, invoice: [ship(most), fee(0.01)] })
+    == Refusal { problem: :too_large }
+}
+
+test "a cap can take off a requested detour, which is still listed" {
+  var voyage = capped(wave: 0)
+  voyage.log += [detour("A", :request("wave"))]
+  settled = settle(voyage)
+  expect settled.bills[1].requested == 500
+  expect totals(settled) == [1600, 0, 700]
+}
+
+test "a bill isn't cut below the program's work" {
+  expect totals(settle(capped(tide: 200.01))) == [200.01, 800, 799.99]
+  expect totals(settle(capped(tide: each(200, 199.99, 0)))) == [200, 800, 800]
+}
+
+test "a bill isn't cut below the program's invoiced work, fees and requested delays" {
+  var voyage = capped(tide: 100)
+  voyage.log += [delay(:request("tide"), 1, 40)]
+  voyage.invoice = [ship(each(1250, 2050)), work("tide", "A", 260), fee(40), fee(7, 4)]
+  expect totals(settle(voyage))[0] == 260 + 20 + 7 + 50
+}
+
+test "a bill that's over its cap, with nothing to cut, needs nobody to take a cut" {
+  settled = settle(Voyage { ..capped(0, 0, 0), invoice: [ship(200)] })
+  expect (totals(settled), transfers(settled)) == ([200, 0, 0], [0, 0, 0])
+}
+
+test "the largest cost that fits can be moved to one program" {
+  most = Money.units(Int.max_value())
+  voyage = Voyage { ..capped(tide: 0, surf: 0), stops: [], log: [delay(:weather, 0, most)] }
+  expect totals(settle(voyage)) == [0, most, 0]
+}
