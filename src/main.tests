@@ -1,5 +1,6 @@
 // These tests run the real main on a simulated machine.
 import server/scenarios { CommandResult, run_command, start_command }
+import ./caps { capped }
 import ./invoice { invoiced }
 import ./problems { Refusal }
 import ./samples { call, detour, even_split }
@@ -10,6 +11,8 @@ const recall: Str = embed "../examples/recall.json"
 const recall_report: Str = embed "../examples/recall.txt"
 const with_invoice: Str = embed "../examples/invoiced.json"
 const invoiced_report: Str = embed "../examples/invoiced.txt"
+const with_cap: Str = embed "../examples/capped.json"
+const capped_report: Str = embed "../examples/capped.txt"
 
 fn with_tool(scene: fn()) {
   scenarios.run(main, autostart: false, files: [("spring.json", spring)], scene)
@@ -146,6 +149,32 @@ test "an invoice is refused if it has no ship line, or is too low" with scenario
   with_tool(() => { expect run_with_invoice(invoice) == refused(message) })
 }
 
+test "a cap is read, and the transfers are printed" with scenarios {
+  with_tool(() => {
+    expect run_command("", input: with_cap) == CommandResult { stdout: capped_report }
+    expect run_command("--json", input: with_cap).stdout
+      .contains(`"fees":0.00,"transfer":-300.00,"total":700.00,"agreed":700.00,"paid":700.00,`)
+  })
+}
+
+test "a cap of null is the same as none" with scenarios {
+  option = each("", "--json")
+  with_tool(() => {
+    printed = run_command(option, input: with_cap.replace(`"cap": 700`, `"cap": null`))
+    expect printed == run_command(option, input: json.encode(capped()))
+    expect printed.exit_code == 0 and not printed.stdout.contains("Transfer")
+  })
+}
+
+test "a cap is refused if it's negative, or if nobody can take its cut" with scenarios {
+  input = json.encode(capped(999.99, 400, 400))
+  with_tool(() => {
+    expect run_command("", input) == refused("nobody can take what's over the caps")
+    expect run_command("", input: input.replace("999.99", "-1.00"))
+      == refused(`"programs[0].cap": can't be negative`)
+  })
+}
+
 test "a bad voyage is refused, with where and why" with scenarios {
   with_tool(() => {
     expect run_spring_with(`"T9": 190`, `"T8": 190`)
@@ -249,7 +278,7 @@ test "any command line exits with 3 if, and only if, it had output to lose" with
 
 // Changes one byte of a valid input, or truncates the input there.
 test "damaged input is refused, or its bills still add up" (position: u16, new_byte: u8?) {
-  var input = copy each(spring, with_invoice).bytes
+  var input = copy each(spring, with_invoice, with_cap).bytes
   index = Int(position) % input.size
   if new_byte is some(byte) { input[index] = byte } else { input.truncate(index) }
   damaged = json.decode_strict<Voyage>(input) catch json.Error(_) { return }

@@ -19,7 +19,7 @@ pub fn report(settlement: Settlement, voyage: Voyage) -> Text {
   }
 
   sections.push(cost_table(settlement))
-  sections.push(bill_table(settlement))
+  sections.push(bill_table(settlement, voyage.programs.any(program => program.cap is not none)))
   sections.join("\n")
 }
 
@@ -116,20 +116,23 @@ fn cost_table(settlement: Settlement) -> Text {
   format_table(rows, [:left, :right])
 }
 
-fn bill_table(settlement: Settlement) -> Text {
+fn bill_table(settlement: Settlement, has_caps: Bool) -> Text {
   has_invoice = settlement.invoice is not none
   var headings: List<Text> = ["Program", "Shared", "Requested", "Refund", "Work"]
   if has_invoice { headings.extend(["Adjustment", "Fees"]) }
+  if has_caps { headings.push("Transfer") }
   headings.extend(["Final bill", "Paid", "Due", "Credit"])
 
   var alignments = List.filled(headings.size, Align.right)
   alignments[0] = :left
-  format_table([headings] + settlement.bills.map(bill => bill_row(bill, has_invoice)), alignments)
+  rows = settlement.bills.map(bill => bill_row(bill, has_invoice, has_caps))
+  format_table([headings] + rows, alignments)
 }
 
-fn bill_row(bill: Bill, has_invoice: Bool) -> List<Text> {
+fn bill_row(bill: Bill, has_invoice: Bool, has_caps: Bool) -> List<Text> {
   var amounts: List<Money> = [bill.shared, bill.requested, -bill.refund, bill.work]
   if has_invoice { amounts.extend([bill.adjustment, bill.fees]) }
+  if has_caps { amounts.push(bill.transfer) }
   amounts.extend([bill.total, bill.paid, bill.due, bill.credit])
   [bill.program] + amounts.map(amount)
 }

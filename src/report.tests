@@ -1,7 +1,8 @@
 // Reads the figures back from the printed report, as someone who checks a bill would.
+import ./caps { capped }
 import ./invoice_model { Item, with_invoice }
 import ./model { Plan, Step, model_of }
-import ./samples { circuit_with, delay, even_split, ship }
+import ./samples { circuit_with, delay, even_split, fee, ship }
 import ./voyage { ShipLine }
 import ../resettle { settle }
 
@@ -120,6 +121,32 @@ test "with an invoice, the printed bills add up to its undisputed lines" (
   expect rows_of(tables[tables.size - 3]).map(row => figure(row[1]))
     == [column_total(lines, 2), disputed, invoice.logged]
   expect column_total(bills, 7) == column_total(lines, 2) - disputed
+}
+
+fn printed_bills(voyage: Voyage) -> List<Row> {
+  printed = report(settle(voyage), voyage)
+  tables = printed.split_text("\n\n").list()
+  rows_of(tables[tables.size - 1])
+}
+
+test "any cap adds a column of transfers, even if nothing is cut" {
+  without_caps = printed_bills(capped())
+  expect not without_caps[0].has("Transfer")
+
+  var rows = printed_bills(each(capped(tide: 1000), capped(tide: 5000), capped(surf: 400)))
+  expect rows.map(row => row[5]) == ["Transfer", "0.00", "0.00", "0.00"]
+  for edit row in rows { _ = row.remove(5) }
+  expect rows == without_caps
+}
+
+test "with an invoice, the transfers come between the fees and the final bills" {
+  rows = printed_bills(Voyage { ..capped(tide: 900), invoice: [ship(2200), fee(40)] })
+  expect rows.map(row => copy row[6..9]) == [
+    ["Fees", "Transfer", "Final bill"],
+    ["20.00", "-320.00", "900.00"],
+    ["10.00", "160.00", "670.00"],
+    ["10.00", "160.00", "670.00"],
+  ]
 }
 
 test "the operator's words can't add a row to the report" {
