@@ -1,7 +1,9 @@
 // Reads the figures back from the printed report, as someone who checks a bill would.
 import ./caps { capped }
+import ./caps_model { Grant, Trip }
 import ./invoice_model { Item, with_invoice }
 import ./model { Plan, Step, model_of }
+import ./problems { Refusal }
 import ./samples { circuit_with, delay, even_split, fee, ship }
 import ./voyage { ShipLine }
 import ../resettle { settle }
@@ -27,20 +29,21 @@ fn expect_departures(table: Str, departures: [Departure]) {
     == departures.map(departure => ("{departure.entry}", "{departure.miles}", departure.amount))
 }
 
-fn expect_bills(rows: [Row], bills: [Bill], has_invoice: Bool) {
+fn expect_bills(rows: [Row], bills: [Bill], has_invoice: Bool, has_caps: Bool = false) {
   expect rows.map(row => row[0]) == bills.map(bill => bill.program)
   for at, row in rows {
     var figures = row[1..].map(cell => figure(cell))
     (adjustment, fees) = if has_invoice { (figures.remove(4), figures.remove(4)) } else { (0, 0) }
+    transfer = if has_caps { figures.remove(4) } else { 0 }
     [shared, requested, refund, work, total, paid, due, credit] =
       figures else panic("a bill has eight other figures")
-    expect shared + requested + refund + work + adjustment + fees == total
+    expect shared + requested + refund + work + adjustment + fees + transfer == total
     expect paid + due - credit == total
 
     bill = bills[at]
     expect (shared, requested, -refund, work)
       == (bill.shared, bill.requested, bill.refund, bill.work)
-    expect (adjustment, fees) == (bill.adjustment, bill.fees)
+    expect (adjustment, fees, transfer) == (bill.adjustment, bill.fees, bill.transfer)
     expect (paid, due, credit) == (bill.paid, bill.due, bill.credit)
   }
 }
@@ -121,6 +124,22 @@ test "with an invoice, the printed bills add up to its undisputed lines" (
   expect rows_of(tables[tables.size - 3]).map(row => figure(row[1]))
     == [column_total(lines, 2), disputed, invoice.logged]
   expect column_total(bills, 7) == column_total(lines, 2) - disputed
+}
+
+test "with caps, the printed bills add up, and the transfers cancel out" (
+  trip: Trip,
+  grants: [Grant; 3],
+) {
+  voyage = trip.with_caps(grants)
+  settled = settle(voyage) catch Refusal { problem: :nobody_takes_cuts, .. } { return }
+  has_caps = grants.any(grant => grant is not :open)
+  rows = printed_bills(voyage)
+  expect_bills(rows[1..], settled.bills, has_invoice: trip.invoice is not none, has_caps)
+
+  final = rows[0].find("Final bill") else panic("the bills have that column")
+  expect column_total(rows[1..], final) == settled.cost
+  expect (rows[0][final - 1] == "Transfer") == has_caps
+  if has_caps { expect column_total(rows[1..], final - 1) == 0 }
 }
 
 fn printed_bills(voyage: Voyage) -> List<Row> {

@@ -56,6 +56,22 @@ grep -qx "Ship's cost 321,000.00" report
 bill='2,500.00 200.00 0.00 400.00 10.00 100.00 3,210.00 3,300.00 0.00 90.00'
 [ "$(grep -c "^p[0-9]* $bill$" report)" = 100 ]
 
+# The same again, with a cap of 3,000.00 for every second program.
+python3 - > capped.json <<'PYTHON'
+import json
+
+voyage = json.load(open("invoiced.json"))
+for program in voyage["programs"][::2]:
+    program["cap"] = 3_000
+print(json.dumps(voyage))
+PYTHON
+
+"$PROGRAM" capped.json | tr -s ' ' > report
+grep -qx "Ship's cost 321,000.00" report
+before='2,500.00 200.00 0.00 400.00 10.00 100.00'
+[ "$(grep -c "^p[0-9]*[02468] $before -210.00 3,000.00 3,300.00 0.00 300.00$" report)" = 50 ]
+[ "$(grep -c "^p[0-9]*[13579] $before 210.00 3,420.00 3,300.00 120.00 0.00$" report)" = 50 ]
+
 code=0
 head -c 1000 voyage.json | "$PROGRAM" > out 2> err || code=$?
 [ "$code" = 1 ]

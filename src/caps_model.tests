@@ -1,0 +1,98 @@
+// Compares the library with a slow model of the caps, which starts from the same voyage with none.
+import ./invoice_model { Item, with_invoice }
+import ./model { Model, Plan, Step, apportion, model_of }
+import ./money { Cost, Money }
+import ./problems { Refusal }
+import ./voyage { Voyage }
+import ../resettle { Bill, Settlement, settle }
+
+// A cap is drawn in terms of the program's bill, so that it's often close enough to matter.
+pub type Grant = open | near_bill(cents: i8) | near_own_costs(cents: i8) | part_of_bill(u8)
+
+pub data Trip { plan: Plan, steps: List<Step>, turns_back: Bool, invoice: (List<Item>, i16)? }
+
+pub fn Trip.model(self) -> Model { model_of(@plan, @steps, @turns_back) }
+
+pub fn Trip.without_caps(self) -> Voyage {
+  (items, adjustment) = @invoice else return @model().voyage()
+  with_invoice(@model(), items, adjustment)
+}
+
+// Each program's work, fees and requested delays, in cents.
+fn Trip.own_costs(self, bills: [Bill]) -> List<Int> {
+  delays = @model().requested_delays
+  List.filled_by(3, at => bills[at].work.units + bills[at].fees.units + delays[at])
+}
+
+pub fn Trip.with_caps(self, grants: [Grant; 3]) -> Voyage {
+  var voyage = @without_caps()
+  bills = settle(voyage).bills
+  own_costs = @own_costs(bills)
+  for at, grant in grants {
+    cents = match grant {
+      :open => continue
+      :near_bill(offset) => bills[at].total.units + offset
+      :near_own_costs(offset) => own_costs[at] + offset
+      :part_of_bill(part) => bills[at].total.units * part / 255
+    }
+
+    voyage.programs[at].cap = Money.units(max(cents, 0))
+  }
+
+  voyage
+}
+
+test "any caps are applied, or refused, as the model has it" (trip: Trip, grants: [Grant; 3]) {
+  before = settle(trip.without_caps())
+  own_costs = trip.own_costs(before.bills)
+  voyage = trip.with_caps(grants)
+  var owed = before.bills.map(bill => bill.total.units), shares = [0, 0, 0]
+  for at, program in voyage.programs {
+    if program.cap is some(cap) {
+      if owed[at] > cap.units { owed[at] = max(cap.units, own_costs[at]) }
+    } else {
+      shares[at] = program.share
+    }
+  }
+
+  cuts = before.cost.units - owed.sum()
+  if cuts > 0 and shares.sum() == 0 {
+    expect settle(voyage) fails Refusal { problem: :nobody_takes_cuts, entry: none, line: none }
+    return
+  }
+
+  settled = settle(voyage)
+  expect Settlement { ..settled, bills: before.bills } == before
+  for at, bill in before.bills {
+    total = Money.units(owed[at] + apportion(cuts, shares)[at])
+    expect settled.bills[at] == Bill {
+      ..bill,
+      transfer: total - bill.total,
+      total,
+      due: max(total - bill.paid, 0),
+      credit: max(bill.paid - total, 0),
+    }
+  }
+}
+
+test "caps that no bill is over change nothing" (trip: Trip, room: [u8?; 3]) {
+  var voyage = trip.without_caps()
+  before = settle(voyage)
+  for at, bill in before.bills {
+    if room[at] is some(cents) { voyage.programs[at].cap = bill.total + Money.units(cents) }
+  }
+
+  expect settle(voyage) == before
+}
+
+test "a program with a cap never pays more for any program's cap" (trip: Trip, grants: [Grant; 3]) {
+  voyage = trip.with_caps(grants)
+  settled = settle(voyage) catch Refusal { problem: :nobody_takes_cuts, .. } { return }
+  var lifted = copy voyage
+  lifted.programs[each(0..3)].cap = none
+  others = [settle(trip.without_caps()), settle(lifted)]
+  for at, program in voyage.programs {
+    if program.cap is none { continue }
+    expect others.all(other => settled.bills[at].total <= other.bills[at].total)
+  }
+}
