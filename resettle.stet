@@ -1,6 +1,8 @@
 // Resettles a shared service voyage. Describe it as a Voyage, and pass that to `settle`.
 pub module
 
+import ./src/cap_rules
+import ./src/caps { apply_caps }
 import ./src/charges
 import ./src/distances
 import ./src/invoice
@@ -43,8 +45,8 @@ pub type Money = money.Money
 pub type Refusal = problems.Refusal
 pub type Problem = problems.Problem
 
-// Works out each program's final bill and credit. Most claims' terms are in src/rules.stet and
-// src/invoice_rules.stet.
+// Works out each program's final bill and credit. Most claims' terms are in src/rules.stet,
+// src/invoice_rules.stet and src/cap_rules.stet.
 pub fn settle(trip: Voyage) -> Settlement fails Refusal {
   spec log = trip.log
   spec programs = trip.programs
@@ -53,8 +55,19 @@ pub fn settle(trip: Voyage) -> Settlement fails Refusal {
 
   claim never panics
 
-  // A voyage is refused if something is wrong with it, and otherwise only for its size.
-  claim if is_sound { succeeds or fails Refusal { problem: :too_large, .. } } else { fails }
+  // A voyage is refused if something is wrong with it, and otherwise only for its size or its caps.
+  claim if is_sound {
+    succeeds or fails Refusal { problem: :too_large | :nobody_takes_cuts, .. }
+  } else {
+    fails
+  }
+
+  // The caps are only looked at if nothing else is wrong. They only get it refused if every program
+  // that has a share has a cap, and the claims on `apply_caps` add that something has to be cut.
+  claim if not is_sound { apply_caps never called }
+  claim if is_sound and fails Refusal { problem: :nobody_takes_cuts, .. } {
+    every program in programs { program.share == 0 or program.cap is not none }
+  }
 
   // That size is what 64 bits hold.
   claim if is_sound
@@ -62,7 +75,7 @@ pub fn settle(trip: Voyage) -> Settlement fails Refusal {
       and (if trip.invoice is some(lines) {
         invoice_rules.invoice_total(lines) <= Int.max_value()
       }) {
-    succeeds
+    succeeds or fails Refusal { problem: :nobody_takes_cuts, .. }
   }
 
   // If a refusal blames a log entry, it's the first one that's wrong.
@@ -162,7 +175,9 @@ pub fn settle(trip: Voyage) -> Settlement fails Refusal {
 
   // Ship lines alone that come to the log's cost are accepted, and add nothing to any bill.
   claim if trip.invoice is some(lines) and invoice_rules.matches_log(lines, trip) {
-    (if rules.is_sound(trip) and rules.always_fits(trip) { succeeds })
+    (if rules.is_sound(trip) and rules.always_fits(trip) {
+      succeeds or fails Refusal { problem: :nobody_takes_cuts, .. }
+    })
       and if succeeds {
         every bill in result.bills {
           bill.work.units == rules.cost_to(bill.program, rules.work_done(log))
@@ -185,8 +200,8 @@ pub fn settle(trip: Voyage) -> Settlement fails Refusal {
     if trip.invoice is some(lines) { invoice_rules.unvisited_work_is_disputed(lines, trip) }
   }
 
-  // A bill has the program's share, its own requests, its work, its adjustment and its fees, and
-  // nothing else.
+  // A bill has the program's share, its own requests, its work, its adjustment, its fees and its
+  // transfer, and nothing else.
   claim if succeeds {
     every i, bill in result.bills {
       is_within_a_cent(
@@ -196,9 +211,31 @@ pub fn settle(trip: Voyage) -> Settlement fails Refusal {
         programs.sum(program => program.share),
       )
         and bill.requested.units == rules.requested_by(trip, log, bill.program)
-        and bill.total
+        and bill.total - bill.transfer
           == bill.shared + bill.requested - bill.refund + bill.work + bill.adjustment + bill.fees
     }
+  }
+
+  // A bill that's over its cap is cut to the cap, but not below the program's work, fees and
+  // requested delays. The programs that have no cap divide the cuts by their shares.
+  claim if succeeds {
+    every i, bill in result.bills {
+      own_costs = bill.work.units + bill.fees.units + rules.delays_for(trip, log, bill.program)
+      cap_rules.has_its_transfer(programs, result.bills, i, least: own_costs)
+    }
+  }
+
+  // Caps only move money between programs, and never onto one that has a cap.
+  claim if succeeds {
+    result.bills.sum(bill => bill.transfer.units) == 0 and every i, bill in result.bills {
+      if programs[i].cap is none { bill.transfer >= 0 } else { bill.transfer <= 0 }
+    }
+  }
+
+  // If no bill is over its cap, nothing is moved.
+  claim if succeeds
+      and (every i, bill in result.bills { not cap_rules.is_over_cap(programs[i], bill) }) {
+    every bill in result.bills { bill.transfer == 0 }
   }
 
   // Weather and savings are shared, and there's only a refund if there's nothing left to share.
@@ -233,8 +270,8 @@ pub fn settle(trip: Voyage) -> Settlement fails Refusal {
     }
   }
 
-  // Whatever is refunded or adjusted, a bill covers the program's work, its fees and the delays
-  // that it asked for.
+  // Whatever is refunded, adjusted or cut, a bill covers the program's work, its fees and the
+  // delays that it asked for.
   claim if succeeds {
     every bill in result.bills {
       bill.total.units
@@ -283,7 +320,7 @@ pub fn settle(trip: Voyage) -> Settlement fails Refusal {
   // If the ship kept to the plan, nobody's part of the logged sailing moves by even a cent.
   claim if succeeds and result.departures.is_empty() {
     every bill in result.bills {
-      bill.total.units - bill.work.units - bill.adjustment.units - bill.fees.units
+      cap_rules.before_caps(bill) - bill.work.units - bill.adjustment.units - bill.fees.units
         == bill.agreed.units - rules.cost_to(bill.program, rules.work_planned(trip.stops))
     }
   }

@@ -1,20 +1,106 @@
 // Applies the programs' caps, once the rest of the voyage has been settled.
-import ./money { Cost, Money, add_up, excess, minus, plus, split }
+import ./cap_rules
+import ./money { Cost, Money, add_up, cents, excess, minus, plus, split }
 import ./problems { Problem }
 import ./settlement { Bill }
 import ./voyage { Program }
 
 // Cuts each bill that's over its cap, and divides the cuts among the programs that have none.
 // `sailing` is each program's shared part and requests, less its refund and its requested delays.
-pub fn apply_caps(programs: [Program], take bills: List<Bill>, sailing: [Money]) -> List<Bill> {
+pub fn apply_caps(programs: [Program], bills: [Bill], sailing: [Money]) -> List<Bill> {
+  spec cost = bills.sum(bill => bill.total.units)
+
+  proved require programs.size == bills.size == sailing.size
+  proved require cost <= Int.max_value()
+  proved require every i, bill in bills {
+    0 <= sailing[i].units + bill.adjustment.units <= bill.total.units
+      and bill.transfer == 0
+      and bill.paid >= 0
+      and is_squared(bill)
+  }
+
+  spec has_cut = any i in 0..bills.size {
+    cap_rules.is_over_cap(programs[i], bills[i])
+      and sailing[i].units + bills[i].adjustment.units > 0
+  }
+
+  claim if has_cut
+      and (every program in programs { program.share == 0 or program.cap is not none }) {
+    fails :nobody_takes_cuts
+  } else {
+    succeeds
+  }
+
+  claim if succeeds and not has_cut { result == bills }
+
+  // Only the transfers change, along with what follows from them.
+  claim if succeeds {
+    result.size == bills.size and every i, bill in result {
+      before = bills[i]
+      Bill { ..bill, transfer: 0, total: before.total, due: before.due, credit: before.credit }
+          == before
+        and cap_rules.before_caps(bill) == before.total.units
+        and is_squared(bill)
+    }
+  }
+
+  claim if succeeds {
+    result.sum(bill => bill.transfer.units) == 0
+      and result.sum(bill => bill.total.units) == cost
+      and result.sum(bill => bill.requested.units) == bills.sum(bill => bill.requested.units)
+      and result.sum(bill => bill.refund.units) == bills.sum(bill => bill.refund.units)
+      and result.sum(bill => bill.adjustment.units) == bills.sum(bill => bill.adjustment.units)
+      and result.sum(bill => bill.agreed.units) == bills.sum(bill => bill.agreed.units)
+  }
+
+  claim if succeeds {
+    every i, bill in bills {
+      least = bill.total.units - sailing[i].units - bill.adjustment.units
+      cap_rules.has_its_transfer(programs, result, i, least)
+        and (if programs[i].cap is none { result[i].transfer >= 0 })
+    }
+  }
+
   cuts = List.filled_by(bills.size, at => cut_from(bills[at], programs[at].cap, sailing[at]))
+  prove every i, bill in bills { 0 <= cuts[i] <= bill.total }
+  prove 0 <= cents(cuts) <= cost
+  prove every i, bill in bills {
+    if programs[i].cap is some(cap) {
+      cuts[i].units
+        == min(max(bill.total.units - cap.units, 0), sailing[i].units + bill.adjustment.units)
+    }
+  }
+
+  prove has_cut == (cents(cuts) > 0)
   all_cuts = add_up(cuts)
   if all_cuts == 0 { return bills }
 
   shares = programs.map(program => if program.cap is none { Int(program.share) } else { 0 })
   if not shares.any(share => share > 0) { fail Problem.nobody_takes_cuts }
   parts = split(all_cuts, shares)
-  List.filled_by(bills.size, at => with_transfer(bills[at], minus(parts[at], cuts[at])))
+  prove shares.sum() == cap_rules.open_shares(programs)
+  prove every i, program in programs {
+    if program.cap is none { cuts[i] == 0 } else { parts[i] == 0 }
+  }
+
+  prove every i, bill in bills {
+    bill.total.units - cuts[i].units <= cost - cents(cuts) and parts[i].units <= cents(parts)
+  }
+
+  capped = List.filled_by(bills.size, at => with_transfer(bills[at], minus(parts[at], cuts[at])))
+  prove every i, bill in capped { bill.transfer.units == parts[i].units - cuts[i].units }
+  prove capped.sum(bill => bill.transfer.units) == cents(parts) - cents(cuts)
+  prove cap_rules.all_cuts(capped) == cents(cuts)
+  prove every i, bill in capped {
+    bill.total.units == bills[i].total.units + bill.transfer.units
+  }
+
+  capped
+}
+
+spec fn is_squared(bill: Bill) -> Bool {
+  bill.paid.units + bill.due.units - bill.credit.units == bill.total.units
+    and min(bill.due, bill.credit) == 0
 }
 
 // Only the sailing, as adjusted, can be cut. A bill always covers the program's work, its fees and

@@ -107,6 +107,12 @@ pub fn work_out(voyage: Voyage) -> Settlement {
   prove costs.balance(voyage, sailing)
   uncapped = write_bills(voyage.programs, charges.requested, costs, parts, refunds, agreed)
   bills = apply_caps(voyage.programs, uncapped, sailing)
+  prove every i, bill in bills {
+    bill.program == voyage.programs[i].name
+      and (bill.shared, bill.refund, bill.agreed) == (parts[i], refunds[i], agreed[i])
+      and (bill.requested, bill.work) == (charges.requested[i], costs.work[i])
+      and (bill.adjustment, bill.fees) == (costs.adjustments[i], costs.fees[i])
+  }
 
   Settlement {
     cost: costs.total,
@@ -188,6 +194,7 @@ fn write_bills(
         and (bill.shared, bill.refund, bill.agreed) == (shared[i], refunds[i], agreed[i])
         and (bill.requested, bill.work) == (requested[i], work[i])
         and (bill.adjustment, bill.fees) == (adjustments[i], fees[i])
+        and bill.transfer == 0
         and bill.total
           == bill.shared + bill.requested - bill.refund + bill.work + bill.adjustment + bill.fees
         and bill.paid == (programs[i].paid else bill.agreed)
