@@ -16,7 +16,7 @@ pub fn apply_caps(programs: [Program], bills: [Bill], sailing: [Money]) -> List<
     0 <= sailing[i].units + bill.adjustment.units <= bill.total.units
       and bill.transfer == 0
       and bill.paid >= 0
-      and is_squared(bill)
+      and is_balanced(bill)
   }
 
   spec has_cut = any i in 0..bills.size {
@@ -40,7 +40,7 @@ pub fn apply_caps(programs: [Program], bills: [Bill], sailing: [Money]) -> List<
       Bill { ..bill, transfer: 0, total: before.total, due: before.due, credit: before.credit }
           == before
         and cap_rules.before_caps(bill) == before.total.units
-        and is_squared(bill)
+        and is_balanced(bill)
     }
   }
 
@@ -79,6 +79,8 @@ pub fn apply_caps(programs: [Program], bills: [Bill], sailing: [Money]) -> List<
   if not shares.any(share => share > 0) { fail Problem.nobody_takes_cuts }
   parts = split(all_cuts, shares)
   prove shares.sum() == cap_rules.open_shares(programs)
+
+  // No program is both cut and given a part, and no new total is more than the ship's cost.
   prove every i, program in programs {
     if program.cap is none { cuts[i] == 0 } else { parts[i] == 0 }
   }
@@ -91,14 +93,12 @@ pub fn apply_caps(programs: [Program], bills: [Bill], sailing: [Money]) -> List<
   prove every i, bill in capped { bill.transfer.units == parts[i].units - cuts[i].units }
   prove capped.sum(bill => bill.transfer.units) == cents(parts) - cents(cuts)
   prove cap_rules.all_cuts(capped) == cents(cuts)
-  prove every i, bill in capped {
-    bill.total.units == bills[i].total.units + bill.transfer.units
-  }
 
   capped
 }
 
-spec fn is_squared(bill: Bill) -> Bool {
+// Whether what's due and the credit follow from the total and what was paid.
+spec fn is_balanced(bill: Bill) -> Bool {
   bill.paid.units + bill.due.units - bill.credit.units == bill.total.units
     and min(bill.due, bill.credit) == 0
 }

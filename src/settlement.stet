@@ -107,6 +107,8 @@ pub fn work_out(voyage: Voyage) -> Settlement {
   prove costs.balance(voyage, sailing)
   uncapped = write_bills(voyage.programs, charges.requested, costs, parts, refunds, agreed)
   bills = apply_caps(voyage.programs, uncapped, sailing)
+
+  // The caps leave the other parts of each bill as they were.
   prove every i, bill in bills {
     bill.program == voyage.programs[i].name
       and (bill.shared, bill.refund, bill.agreed) == (parts[i], refunds[i], agreed[i])
