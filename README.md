@@ -32,7 +32,8 @@ The first prints:
     carbon   26,315.00       0.00    0.00       0.00   26,315.00  36,030.00       0.00  9,715.00
 
 [examples/recall.txt](examples/recall.txt) is the report of a voyage that has a refund, and
-[examples/invoiced.txt](examples/invoiced.txt) is that of the voyage above with an invoice.
+[examples/invoiced.txt](examples/invoiced.txt) is that of the voyage above with an invoice. If any
+program has a cap, the bills have a Transfer column, as in [examples/capped.txt](examples/capped.txt).
 
 It exits with 1 if the voyage is refused, 2 for a wrong option or unreadable input, and 3 if its
 output was lost.
@@ -45,7 +46,7 @@ and shares are whole numbers. None may be negative, except an invoice's ship lin
 | Field | What it holds |
 |-|-|
 | `cost_per_mile` | The ship's price for sailing |
-| `programs` | Each one's `name` and `share`. Shares are weights, and needn't add up to 100. `paid` is what it paid ahead, if that wasn't the agreed amount: its share of the planned sailing, plus its own planned work |
+| `programs` | Each one's `name` and `share`. Shares are weights, and needn't add up to 100. `paid` is what it paid ahead, if that wasn't the agreed amount: its share of the planned sailing, plus its own planned work. `cap` is optional, and limits its bill if it's on a fixed grant |
 | `start`, `stops` | The agreed route, including the port where it ends. A stop has a `place`, and may have `work`, a list of `program` and `cost` |
 | `distances` | The miles from place to place. One direction serves for both, unless both are given |
 | `log` | What happened, in order. It has to account for every stop |
@@ -110,6 +111,18 @@ has an `invoice`, with its `total`, the `disputed` sum, the log's cost as `logge
 Each has its number as `line`, its `amount` and an `outcome`, which is `"ship"`, `"shared"`,
 `"disputed"` or `{"charged": "PROGRAM"}`.
 
+Any caps apply last:
+
+- A bill that's over its cap is cut to the cap. **But it's never cut below the program's work, fees
+  and requested delays,** so if those come to more than the cap, the bill stays over it.
+- The cuts are added up, and divided among the programs that have no cap, by their agreed shares. A
+  program with a cap takes none, even if it has room. A cap of null is the same as none.
+- If something is cut, and no program without a cap has a share, the voyage is refused. Any other
+  refusal comes first.
+- Each bill has a `transfer`, which is negative for a cut, positive for a part of the cuts, and
+  otherwise 0.00. The final bill includes it, and what's due and the credit follow from that. The
+  agreed amounts and what was paid don't change.
+
 [NOTES.md](NOTES.md) has what the spec left open, what its owner has decided, and the finer rules.
 
 ## The library
@@ -138,19 +151,19 @@ fn main() {
 ## What's proved, and what's tested
 
 The claims are on `settle` in [resettle.stet](resettle.stet), which is the one that callers and the
-command use. Most of their terms are in src/rules.stet and src/invoice_rules.stet.
+command use. Most of their terms are in src/rules.stet, src/invoice_rules.stet and src/cap_rules.stet.
 
 **Proved of every settlement:**
 
 - The final bills add up to the ship's cost, to the cent. A bill is the program's part of the shared
-  costs, plus its requests, work, adjustment and fees, less its refund.
+  costs, plus its requests, work, adjustment, fees and transfer, less its refund.
 - Without an invoice, the ship's cost is the log's miles at the agreed price, plus its delays and
   work, and there's no adjustment or fee.
 - The requests on a program's bill are exactly what each of its own diversions, skips and delays
   added, with nothing for one that added nothing or saved. A diversion counts as a whole, and each
   entry is measured against the route as it then stood. Another program's request can still move its
   bill, by ending its diversion, by changing what a later departure adds or saves, or through a
-  refund or an adjustment.
+  refund, an adjustment or a transfer.
 - If the ship kept to its plan but for one unbroken run of detours and early calls for one reason,
   the requests and weather losses come to just what the sailing went over its plan. The savings are
   just what it came in under.
@@ -184,6 +197,18 @@ command use. Most of their terms are in src/rules.stet and src/invoice_rules.ste
   program's work as it was logged. That the spare cents of the log's own costs fall as they do
   without the invoice is only tested.
 
+**Proved of caps:**
+
+- A bill that's over its cap is cut to exactly the cap, or to the program's work, fees and requested
+  delays if those are more. No other bill is cut.
+- The transfers add up to zero. A program with a cap is never given a part of the cuts, and each other
+  program's part is less than a cent from its exact share among those that have no cap.
+- If no bill is over its cap, every transfer is 0.00.
+- The step that applies the caps, `apply_caps` in src/caps.stet, has claims of its own. It changes
+  only a bill's transfer, total, due and credit. It refuses just when something is cut and no program
+  without a cap has a share. That the bills it starts from are those of the same voyage with no caps,
+  to the last spare cent, is only tested.
+
 **Proved of which voyages are settled.** A voyage is *sound* if:
 
 - its programs have different names, and at least one has a share
@@ -194,13 +219,14 @@ command use. Most of their terms are in src/rules.stet and src/invoice_rules.ste
 - any invoice has a ship line, isn't too low, and names only those programs, the start, and the log's
   places and entries
 
-Every other voyage is refused, so a missing distance never counts as 0 miles. A sound one is settled
-if its totals fit in 64 bits: the voyage's length in miles at every point, and in cents the planned
-sailing, the planned work, the logged work and every entry's amount that's above zero, all added
-together. Any invoice's total has to fit too. Beyond that it's either settled by the same rules or
-refused as too large, which is found at run time. If any other refusal names a log entry, that's the
-first entry that's wrong. If one names an invoice line, that's the first line that's wrong, and the
-rest of the voyage is sound. `settle` never panics.
+Every other voyage is refused before its caps are looked at, so a missing distance never counts as 0
+miles. A sound one can be refused for its caps, but only if every program that has a share has a cap.
+Otherwise it's settled if its totals fit in 64 bits: the voyage's length in miles at every point, and
+in cents the planned sailing, the planned work, the logged work and every entry's amount that's above
+zero, all added together. Any invoice's total has to fit too. Beyond that it's either settled by the
+same rules or refused as too large, which is found at run time. If any other refusal names a log
+entry, that's the first entry that's wrong. If one names an invoice line, that's the first line that's
+wrong, and the rest of the voyage is sound. `settle` never panics.
 
 **Where the proofs stop.** They start from a `Voyage` and end at a `Settlement` or a `Refusal`. They
 assume the claims of Stet's standard library, and that memory and time don't run out. Negative miles,
@@ -209,6 +235,6 @@ Stet that builds a `Voyage` with one is stopped by a panic before it reaches `se
 
 **Only tested:** which problem a refusal names, its words, and that it names an entry or a line when
 there is one; who gets a spare cent; reading and writing JSON; the printed report; and the command's
-exit codes. Generated voyages and invoices are compared with a slow model, and their reports are read
-back and added up. A script settles a voyage of 30,000 stations, an invoice of 50,001 lines, and a
-diversion of 60,000 entries.
+exit codes. Generated voyages, invoices and caps are compared with a slow model, and their reports are
+read back and added up. A script settles a voyage of 30,000 stations, an invoice of 50,001 lines with
+and without caps, and a diversion of 60,000 entries.
