@@ -150,8 +150,8 @@ fn main() {
 
 ## What's proved, and what's tested
 
-The claims are on `settle` in [resettle.stet](resettle.stet), which is the one that callers and the
-command use. Most of their terms are in src/rules.stet, src/invoice_rules.stet and src/cap_rules.stet.
+Callers and the command both use `settle`, and the claims are on it, in [resettle.stet](resettle.stet).
+Most of their terms are in src/rules.stet, src/invoice_rules.stet and src/cap_rules.stet.
 
 **Proved of every settlement:**
 
@@ -189,25 +189,28 @@ command use. Most of their terms are in src/rules.stet, src/invoice_rules.stet a
   with its number, its amount and the outcome that the rules above give it. The total, the disputed
   sum and the log's cost are exact.
 - A program's work is exactly its undisputed work lines, and its logged work that no line replaced.
-  A work line at a place where the ship never was is always disputed.
-- Its fees are those for the entries that it requested, and its share of the others to within a cent.
+- Nobody pays a work line at a skipped station that the ship never visited. Only work lines are
+  disputed, so such work is still paid for if the operator puts it in a ship line or a fee.
+- A program's fees are those for the entries that it requested, and its share of the fees that
+  nobody requested, to within a cent.
 - The adjustments add up to what the ship lines come to beyond what they cover. Each is less than a
   cent from its exact part, by sailing, or by the shares if there's no sailing.
 - Ship lines alone that come to the log's cost give nobody an adjustment or a fee, and leave each
-  program's work as it was logged. That the spare cents of the log's own costs fall as they do
-  without the invoice is only tested.
+  program's work as it was logged.
 
 **Proved of caps:**
 
-- A bill that's over its cap is cut to exactly the cap, or to the program's work, fees and requested
-  delays if those are more. No other bill is cut.
+- A bill that's over its cap is cut to exactly the cap, and no other bill is cut. But if the
+  program's work, fees and requested delays come to more than the cap, the bill is cut only to those,
+  and stays over the cap. Its part of the shared fees counts among them.
 - The transfers add up to zero. A program with a cap is never given a part of the cuts, and each other
   program's part is less than a cent from its exact share among those that have no cap.
 - If no bill is over its cap, every transfer is 0.00.
-- The step that applies the caps, `apply_caps` in src/caps.stet, has claims of its own. It changes
-  only a bill's transfer, total, due and credit. It refuses just when something is cut and no program
-  without a cap has a share. That the bills it starts from are those of the same voyage with no caps,
-  to the last spare cent, is only tested.
+- A voyage is refused if something has to be cut and nobody can take it. It's never refused for its
+  caps if a program without a cap has a share.
+- If every program with a share has a cap, and nothing has to be cut, the caps don't get the voyage
+  refused. This is proved only of the step that applies them, `apply_caps` in src/caps.stet, and is
+  tested of the whole.
 
 **Proved of which voyages are settled.** A voyage is *sound* if:
 
@@ -219,22 +222,31 @@ command use. Most of their terms are in src/rules.stet, src/invoice_rules.stet a
 - any invoice has a ship line, isn't too low, and names only those programs, the start, and the log's
   places and entries
 
-Every other voyage is refused before its caps are looked at, so a missing distance never counts as 0
-miles. A sound one can be refused for its caps, but only if every program that has a share has a cap.
-Otherwise it's settled if its totals fit in 64 bits: the voyage's length in miles at every point, and
-in cents the planned sailing, the planned work, the logged work and every entry's amount that's above
-zero, all added together. Any invoice's total has to fit too. Beyond that it's either settled by the
-same rules or refused as too large, which is found at run time. If any other refusal names a log
-entry, that's the first entry that's wrong. If one names an invoice line, that's the first line that's
-wrong, and the rest of the voyage is sound. `settle` never panics.
+These are proved:
+
+- A voyage that isn't sound is refused before its caps are looked at. So a missing distance never
+  counts as 0 miles.
+- A sound voyage is settled, unless it's refused for its caps or as too large.
+- It's never too large if each of these fits in 64 bits, which for money is about 92 quadrillion:
+  - its length in miles, at every point in the log
+  - the sum of the planned sailing, the planned work, the logged work and each entry's extra cost
+  - any invoice's total
+- If a refusal names a log entry, that's the first wrong entry, unless the refusal is for size. If it
+  names an invoice line, that's the first wrong line, and the rest of the voyage is sound.
+- `settle` never panics.
 
 **Where the proofs stop.** They start from a `Voyage` and end at a `Settlement` or a `Refusal`. They
 assume the claims of Stet's standard library, and that memory and time don't run out. Negative miles,
 shares and money, other than a ship line's, are refused at run time, as the JSON is read. A caller in
 Stet that builds a `Voyage` with one is stopped by a panic before it reaches `settle`.
 
-**Only tested:** which problem a refusal names, its words, and that it names an entry or a line when
-there is one; who gets a spare cent; reading and writing JSON; the printed report; and the command's
-exit codes. Generated voyages, invoices and caps are compared with a slow model, and their reports are
-read back and added up. A script settles a voyage of 30,000 stations, an invoice of 50,001 lines with
-and without caps, and a diversion of 60,000 entries.
+**Only tested:**
+
+- Who gets a spare cent. So it's only tested that no spare cent moves when you add an invoice that
+  matches the log, and that the bills before the cuts have the same spare cents as with no caps.
+- Which problem a refusal names, its words, and that it names an entry or a line when there is one.
+- Reading and writing JSON, the printed report, and the command's exit codes.
+
+Generated voyages, invoices and caps are compared with a slow model, and their reports are read back
+and added up. A script settles a voyage of 30,000 stations, an invoice of 50,001 lines with and
+without caps, and a diversion of 60,000 entries.
