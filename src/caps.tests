@@ -1,5 +1,5 @@
 import ./problems { Refusal }
-import ./samples { call, delay, detour, fee, home, job, ship, work }
+import ./samples { call, delay, detour, fee, home, job, ship, skip, work }
 import ./voyage { Stop, Voyage }
 import ../resettle { Settlement, settle }
 
@@ -15,9 +15,18 @@ pub fn capped(tide: Cost? = none, wave: Cost? = none, surf: Cost? = none) -> Voy
     ],
     start: "Port",
     stops: [Stop { place: "A", work: job("tide", 200) }, Stop { place: "Port" }],
-    distances: Map.of_pairs([("Port", Map.of_pairs([("A", 50)]))]),
+    distances: Map.of_pairs([
+      ("Port", Map.of_pairs([("A", 50), ("X", 100), ("Y", 1)])),
+      ("A", Map.of_pairs([("X", 100), ("Y", 50)])),
+    ]),
     log: [call("A", job("tide", 200)), delay(:weather, 0, 600), home],
   }
+}
+
+// Adds a detour of 1,500.00 for tide, after the call at A.
+pub fn with_detour(take voyage: Voyage) -> Voyage {
+  voyage.log.insert(1, detour("X", :request("tide")))
+  voyage
 }
 
 fn totals(settled: Settlement) -> List<Money> { settled.bills.map(bill => bill.total) }
@@ -105,6 +114,46 @@ test "a cap can take off a requested detour, which is still listed" {
   settled = settle(voyage)
   expect settled.bills[1].requested == 500
   expect totals(settled) == [1600, 0, 700]
+}
+
+test "a program at its cap pays for its own detour" {
+  settled = settle(with_detour(capped(tide: 700)))
+  expect transfers(settled) == [-300, 150, 150]
+  expect totals(settled) == [2200, 550, 550]
+}
+
+test "a detour uses up none of a cap" {
+  expect totals(settle(with_detour(capped(tide: each(1000, 2500))))) == [2500, 400, 400]
+}
+
+test "a requested delay uses up none of a cap, so nobody has to take a cut" {
+  var voyage = each(capped(tide: 700), capped(700, 250, 250))
+  voyage.log[1] = delay(:request("tide"), 0, 600)
+  settled = settle(voyage)
+  expect (totals(settled), transfers(settled)) == ([1300, 250, 250], [0, 0, 0])
+}
+
+test "a refund comes off the requests that are set aside" {
+  var voyage = Voyage { ..capped(tide: 700), log: [detour("X", :request("tide")), skip("A")] }
+  voyage.stops.truncate(1)
+  settled = settle(voyage)
+  expect (settled.bills[0].requested, settled.bills[0].refund) == (1500, 500)
+  expect (totals(settled), transfers(settled)) == ([1000, 0, 0], [0, 0, 0])
+}
+
+test "a cap covers all of the adjustment, and the fee for a request counts toward it" {
+  voyage = with_detour(capped(tide: 700, wave: 100))
+  settled = settle(Voyage { ..voyage, invoice: [ship(3610), fee(40, 2)] })
+  expect settled.bills.map(bill => bill.adjustment) == [230, 40, 40]
+  expect transfers(settled) == [-570, -340, 910]
+  expect totals(settled) == [2200, 100, 1350]
+}
+
+test "nothing is cut if a negative adjustment takes off more than the shared part" {
+  cap: Cost = each(0, 700, Money.units(Int.max_value()))
+  settled = settle(Voyage { ..with_detour(capped(tide: cap)), invoice: [ship(1750)] })
+  expect (settled.bills[0].shared, settled.bills[0].adjustment) == (800, -1150)
+  expect (totals(settled), transfers(settled)) == ([1350, 200, 200], [0, 0, 0])
 }
 
 test "a bill isn't cut below the program's work" {
