@@ -225,6 +225,14 @@ pub fn settle(trip: Voyage) -> Settlement fails Refusal {
     }
   }
 
+  // No cut pays for a program's requests, its work or its fees.
+  claim if succeeds {
+    every bill in result.bills {
+      requests = rules.requested_by(trip, log, bill.program) - bill.refund.units
+      if bill.transfer < 0 { bill.total.units >= requests + bill.work.units + bill.fees.units }
+    }
+  }
+
   // Caps only move money between programs, and never onto one that has a cap.
   claim if succeeds {
     result.bills.sum(bill => bill.transfer.units) == 0 and every i, bill in result.bills {
