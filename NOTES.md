@@ -2,11 +2,7 @@
 
 ## Open questions about the spec
 
-- **May a cap cut a bill below the program's own work, fees and requested delays?** The ticket on
-  caps cuts every bill to its cap, but rule 9 says that no bill is less than those, and the ticket
-  doesn't name that rule. So rule 9 is kept: such a bill is cut only as far as those costs, and
-  **stays over its cap**. With 200.00 of work and a cap of 150.00, the bill is 200.00. The other
-  choice is to drop rule 9 for a program with a cap, so that the others pay for its work and delays.
+None.
 
 ## Rules that must always hold
 
@@ -24,8 +20,9 @@
 9. No refund, adjustment or cap pays for a delay. A program's bill is never less than its work, its
    fees and its requested delays.
 10. An invoice of ship lines alone that comes to the log's cost changes no bill.
-11. If no bill is over its cap, every bill is as it would be with no caps.
+11. If no bill is over its cap before the cuts, every bill is as it would be with no caps.
 12. A program that has a cap never pays more because of anyone's cap.
+13. No cut pays for a program's requests, work or fees.
 
 ## Other rules
 
@@ -46,8 +43,7 @@ The owner has decided these:
 - The only reasons are weather and one program's request. A breakdown has to be logged as weather.
 - A work line names a place and not a visit, even if the ship both skipped that place and stopped
   there. README.md gives that limit.
-- A cap applies last, to the whole bill. So it can take off what a program was charged for a
-  diversion or a skip, though the bill still lists that charge in full.
+- A cap never cuts a program's work, fees or requests, so a bill may stay over its cap.
 
 These are the program's own choices:
 
@@ -77,5 +73,3 @@ These are the program's own choices:
   before it's checked for being too low. Only whole totals have to fit, so the order of the lines
   doesn't matter.
 - A cap of 0.00 is a cap.
-- A bill that's over its cap, but is all work, fees and requested delays, has nothing to cut. So it
-  needs nobody to take a cut, and doesn't get the voyage refused.

@@ -46,7 +46,7 @@ and shares are whole numbers. None may be negative, except an invoice's ship lin
 | Field | What it holds |
 |-|-|
 | `cost_per_mile` | The ship's price for sailing |
-| `programs` | Each one's `name` and `share`. Shares are weights, and needn't add up to 100. `paid` is what it paid ahead, if that wasn't the agreed amount: its share of the planned sailing, plus its own planned work. `cap` is optional, and limits its bill if it's on a fixed grant |
+| `programs` | Each one's `name` and `share`. Shares are weights, and needn't add up to 100. `paid` is what it paid ahead, if that wasn't the agreed amount: its share of the planned sailing, plus its own planned work. `cap` is optional, and limits what it pays beside its requests, if it's on a fixed grant |
 | `start`, `stops` | The agreed route, including the port where it ends. A stop has a `place`, and may have `work`, a list of `program` and `cost` |
 | `distances` | The miles from place to place. One direction serves for both, unless both are given |
 | `log` | What happened, in order. It has to account for every stop |
@@ -113,8 +113,10 @@ Each has its number as `line`, its `amount` and an `outcome`, which is `"ship"`,
 
 Any caps apply last:
 
-- A bill that's over its cap is cut to the cap. **But it's never cut below the program's work, fees
-  and requested delays,** so if those come to more than the cap, the bill stays over it.
+- A cap covers none of a program's requests, whether diversions, skips or delays. Those are set
+  aside, less its refund, and it pays them in full.
+- The rest of its bill is its shared part, work, fees and adjustment. If that's over the cap, it's
+  cut to the cap, but never below its work and fees. **So a bill may stay over its cap.**
 - The cuts are added up, and divided among the programs that have no cap, by their agreed shares. A
   program with a cap takes none, even if it has room. A cap of null is the same as none.
 - If something is cut, and no program without a cap has a share, the voyage is refused. Any other
@@ -200,12 +202,13 @@ Most of their terms are in src/rules.stet, src/invoice_rules.stet and src/cap_ru
 
 **Proved of caps:**
 
-- A bill that's over its cap is cut to exactly the cap, and no other bill is cut. But if the
-  program's work, fees and requested delays come to more than the cap, the bill is cut only to those,
-  and stays over the cap. Its part of the shared fees counts among them.
+- With a program's requests set aside, less its refund, the rest of its bill is cut to exactly its
+  cap if it's over that, and nothing else is cut. But it's cut no lower than the program's work and
+  fees, which include its part of the shared fees.
+- A bill that's cut still covers all of the program's work, fees and requests, less its refund.
 - The transfers add up to zero. A program with a cap is never given a part of the cuts, and each other
   program's part is less than a cent from its exact share among those that have no cap.
-- If no bill is over its cap, every transfer is 0.00.
+- If no bill is over its cap before the cuts, every transfer is 0.00.
 - A voyage is refused if something has to be cut and nobody can take it. It's never refused for its
   caps if a program without a cap has a share.
 - If every program with a share has a cap, and nothing has to be cut, the caps don't get the voyage

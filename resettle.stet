@@ -216,20 +216,19 @@ pub fn settle(trip: Voyage) -> Settlement fails Refusal {
     }
   }
 
-  // A bill that's over its cap is cut to the cap, but not below the program's work, fees and
-  // requested delays. The programs that have no cap divide the cuts by their shares.
+  // A bill's requests are set aside, and the rest is cut to the cap, but not below the program's
+  // work and fees. The programs that have no cap divide the cuts by their shares.
   claim if succeeds {
-    every i, bill in result.bills {
-      own_costs = bill.work.units + bill.fees.units + rules.delays_for(trip, log, bill.program)
-      cap_rules.has_its_transfer(programs, result.bills, i, least: own_costs)
-    }
+    every i in 0..result.bills.size { cap_rules.has_its_transfer(programs, result.bills, i) }
   }
 
   // No cut pays for a program's requests, its work or its fees.
   claim if succeeds {
     every bill in result.bills {
       requests = rules.requested_by(trip, log, bill.program) - bill.refund.units
-      if bill.transfer < 0 { bill.total.units >= requests + bill.work.units + bill.fees.units }
+      if bill.transfer < 0 {
+        bill.total.units >= requests + bill.work.units + bill.fees.units
+      }
     }
   }
 

@@ -5,24 +5,24 @@ import ./problems { Problem }
 import ./settlement { Bill }
 import ./voyage { Program }
 
-// Cuts each bill that's over its cap, and divides the cuts among the programs that have none.
-// `sailing` is each program's shared part and requests, less its refund and its requested delays.
-pub fn apply_caps(programs: [Program], bills: [Bill], sailing: [Money]) -> List<Bill> {
+// Cuts each bill that's over its cap, apart from its requests, and divides the cuts among the
+// programs that have no cap.
+pub fn apply_caps(programs: [Program], bills: [Bill]) -> List<Bill> {
   spec cost = bills.sum(bill => bill.total.units)
 
-  proved require programs.size == bills.size == sailing.size
+  proved require programs.size == bills.size
   proved require cost <= Int.max_value()
-  proved require every i, bill in bills {
-    0 <= sailing[i].units + bill.adjustment.units <= bill.total.units
+  proved require every bill in bills {
+    0 <= bill.refund <= bill.requested
+      and bill.work >= 0
+      and bill.fees >= 0
+      and bill.work.units + bill.fees.units <= bill.total.units
       and bill.transfer == 0
       and bill.paid >= 0
       and is_balanced(bill)
   }
 
-  spec has_cut = any i in 0..bills.size {
-    cap_rules.is_over_cap(programs[i], bills[i])
-      and sailing[i].units + bills[i].adjustment.units > 0
-  }
+  spec has_cut = any i in 0..bills.size { cap_rules.cut_due(programs[i], bills[i]) > 0 }
 
   claim if has_cut
       and (every program in programs { program.share == 0 or program.cap is not none }) {
@@ -54,23 +54,16 @@ pub fn apply_caps(programs: [Program], bills: [Bill], sailing: [Money]) -> List<
   }
 
   claim if succeeds {
-    every i, bill in bills {
-      least = bill.total.units - sailing[i].units - bill.adjustment.units
-      cap_rules.has_its_transfer(programs, result, i, least)
+    every i in 0..bills.size {
+      cap_rules.has_its_transfer(programs, result, i)
         and (if programs[i].cap is none { result[i].transfer >= 0 })
     }
   }
 
-  cuts = List.filled_by(bills.size, at => cut_from(bills[at], programs[at].cap, sailing[at]))
+  cuts = List.filled_by(bills.size, at => cut_from(bills[at], programs[at].cap))
   prove every i, bill in bills { 0 <= cuts[i] <= bill.total }
   prove 0 <= cents(cuts) <= cost
-  prove every i, bill in bills {
-    if programs[i].cap is some(cap) {
-      cuts[i].units
-        == min(max(bill.total.units - cap.units, 0), sailing[i].units + bill.adjustment.units)
-    }
-  }
-
+  prove every i, bill in bills { cuts[i].units == cap_rules.cut_due(programs[i], bill) }
   prove has_cut == (cents(cuts) > 0)
   all_cuts = add_up(cuts)
   if all_cuts == 0 { return bills }
@@ -103,11 +96,12 @@ spec fn is_balanced(bill: Bill) -> Bool {
     and min(bill.due, bill.credit) == 0
 }
 
-// Only the sailing, as adjusted, can be cut. A bill always covers the program's work, its fees and
-// its requested delays, even if they come to more than its cap. That's rule 9 in NOTES.md.
-fn cut_from(bill: Bill, cap: Cost?, sailing: Money) -> Money {
-  most = cap else return 0
-  min(excess(bill.total, most), plus(sailing, bill.adjustment))
+// The program pays its requests in full, so they're set aside. The rest is cut to the cap, but
+// never below the work and the fees.
+fn cut_from(bill: Bill, cap: Cost?) -> Money {
+  most = max(cap else return 0, plus(bill.work, bill.fees))
+  rest = minus(bill.total, minus(bill.requested, bill.refund))
+  if rest > most { minus(rest, most) } else { 0 }
 }
 
 fn with_transfer(bill: Bill, transfer: Money) -> Bill {

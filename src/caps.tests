@@ -108,12 +108,12 @@ test "any other refusal comes before one for the caps" {
     == Refusal { problem: :too_large }
 }
 
-test "a cap can take off a requested detour, which is still listed" {
+test "even a cap of 0.00 takes nothing off a requested detour" {
   var voyage = capped(wave: 0)
   voyage.log += [detour("A", :request("wave"))]
   settled = settle(voyage)
   expect settled.bills[1].requested == 500
-  expect totals(settled) == [1600, 0, 700]
+  expect totals(settled) == [1266.67, 500, 533.33]
 }
 
 test "a program at its cap pays for its own detour" {

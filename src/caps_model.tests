@@ -7,7 +7,12 @@ import ./voyage { Voyage }
 import ../resettle { Bill, Settlement, settle }
 
 // A cap is drawn in terms of the program's bill, so that it's often close enough to matter.
-pub type Grant = open | near_bill(cents: i8) | near_own_costs(cents: i8) | part_of_bill(u8)
+pub type Grant =
+  | open
+  | near_bill(cents: i8)
+  | near_rest(cents: i8)
+  | near_own_costs(cents: i8)
+  | part_of_bill(u8)
 
 pub data Trip { plan: Plan, steps: List<Step>, turns_back: Bool, invoice: (List<Item>, i16)? }
 
@@ -18,21 +23,22 @@ pub fn Trip.without_caps(self) -> Voyage {
   with_invoice(@model(), items, adjustment)
 }
 
-// Each program's work, fees and requested delays, in cents.
-fn Trip.own_costs(self, bills: [Bill]) -> List<Int> {
-  delays = @model().requested_delays
-  List.filled_by(3, at => bills[at].work.units + bills[at].fees.units + delays[at])
+// What a cap applies to, in cents.
+fn rest_of(bill: Bill) -> Int {
+  (bill.shared + bill.work + bill.fees + bill.adjustment).units
 }
+
+fn own_costs(bill: Bill) -> Int { (bill.work + bill.fees).units }
 
 pub fn Trip.with_caps(self, grants: [Grant; 3]) -> Voyage {
   var voyage = @without_caps()
   bills = settle(voyage).bills
-  own_costs = @own_costs(bills)
   for at, grant in grants {
     cents = match grant {
       :open => continue
       :near_bill(offset) => bills[at].total.units + offset
-      :near_own_costs(offset) => own_costs[at] + offset
+      :near_rest(offset) => rest_of(bills[at]) + offset
+      :near_own_costs(offset) => own_costs(bills[at]) + offset
       :part_of_bill(part) => bills[at].total.units * part / 255
     }
 
@@ -44,12 +50,14 @@ pub fn Trip.with_caps(self, grants: [Grant; 3]) -> Voyage {
 
 test "any caps are applied, or refused, as the model has it" (trip: Trip, grants: [Grant; 3]) {
   before = settle(trip.without_caps())
-  own_costs = trip.own_costs(before.bills)
   voyage = trip.with_caps(grants)
   var owed = before.bills.map(bill => bill.total.units), shares = [0, 0, 0]
   for at, program in voyage.programs {
     if program.cap is some(cap) {
-      if owed[at] > cap.units { owed[at] = max(cap.units, own_costs[at]) }
+      bill = before.bills[at]
+      if rest_of(bill) > cap.units and rest_of(bill) > own_costs(bill) {
+        owed[at] = (bill.requested - bill.refund).units + max(cap.units, own_costs(bill))
+      }
     } else {
       shares[at] = program.share
     }

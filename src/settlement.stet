@@ -106,7 +106,7 @@ pub fn work_out(voyage: Voyage) -> Settlement {
 
   prove costs.balance(voyage, sailing)
   uncapped = write_bills(voyage.programs, charges.requested, costs, parts, refunds, agreed)
-  bills = apply_caps(voyage.programs, uncapped, sailing)
+  bills = apply_caps(voyage.programs, uncapped)
 
   // The caps leave the other parts of each bill as they were.
   prove every i, bill in bills {
