@@ -1,3 +1,4 @@
+import ./caps { capped }
 import ./problems { Refusal }
 import ./samples { call, delay, detour, even_split, fee, home, job, ship, skip, work }
 import ./voyage { Entry }
@@ -88,6 +89,36 @@ test "if nobody has any sailing, an adjustment goes by the agreed shares" {
     entry: none,
     line: none,
   }
+}
+
+// Weather calls off a voyage of tide, wave and surf, whose shares are 2, 1 and 1. The only sailing
+// is wave's detour of 20.00.
+fn called_off(charter: Money) -> Voyage {
+  log = [skip("A"), detour("Y", :request("wave")), home]
+  Voyage { ..capped(), log, invoice: [ship(charter)] }
+}
+
+test "what an adjustment comes to beyond all of the sailing goes by the agreed shares" {
+  settled = settle(called_off(5020))
+  expect adjustments(settled) == [2490, 1265, 1245]
+  expect totals(settled) == [2490, 1285, 1245]
+}
+
+test "a program with no share takes no more of an adjustment than its own sailing" {
+  var voyage = called_off(5020)
+  voyage.programs[1].share = 0
+  expect totals(settle(voyage)) == [3320, 40, 1660]
+}
+
+test "a charter that wasn't sailed at all goes by the agreed shares" {
+  expect totals(settle(Voyage { ..called_off(5000), log: [skip("A"), home] })) == [2500, 1250, 1250]
+}
+
+test "an adjustment goes by the sailing up to the last cent of it, and no further" {
+  expect adjustments(settle(called_off(0))) == [0, -20, 0]
+  expect adjustments(settle(called_off(30))) == [0, 10, 0]
+  expect adjustments(settle(called_off(40))) == [0, 20, 0]
+  expect adjustments(settle(called_off(40.01))) == [0.01, 20, 0]
 }
 
 test "a refund comes off the sailing that an adjustment is divided by" {
