@@ -156,10 +156,7 @@ pub fn settle(trip: Voyage) -> Settlement fails Refusal {
     all_sailing = invoice_rules.all_sailing(trip)
     result.bills.sum(bill => bill.adjustment.units) == adjustment
       and every i, bill in result.bills {
-        sailing = bill.shared.units
-          + bill.requested.units
-          - bill.refund.units
-          - rules.delays_for(trip, log, bill.program)
+        sailing = invoice_rules.sailing_on(bill, trip)
         if all_sailing > 0 {
           is_within_a_cent(bill.adjustment.units, adjustment, sailing, all_sailing)
         } else {
@@ -171,6 +168,16 @@ pub fn settle(trip: Voyage) -> Settlement fails Refusal {
           )
         }
       }
+  }
+
+  // However little was sailed, a program's adjustment is at most its own sailing and its agreed
+  // share of the whole adjustment, to within a cent.
+  claim if succeeds and trip.invoice is some(lines) {
+    every i, bill in result.bills {
+      beyond = bill.adjustment.units - invoice_rules.sailing_on(bill, trip)
+      (beyond - 1) * programs.sum(program => program.share)
+        < max(invoice_rules.adjustment(lines, trip), 0) * programs[i].share
+    }
   }
 
   // Ship lines alone that come to the log's cost are accepted, and add nothing to any bill.

@@ -5,6 +5,7 @@ import ./rules {
   are_for_known, cost_behind, cost_of, cost_to, delays_for, is_known, knows_its_programs,
   reason_for, ship_cost, work_done,
 }
+import ./settlement { Bill }
 import ./voyage { Entry, Job, Line, Voyage }
 
 pub spec fn is_at(entry: Entry, place: Str) -> Bool {
@@ -159,6 +160,14 @@ pub spec fn adjustment(lines: [Line], voyage: Voyage) -> Int {
 pub spec fn all_sailing(voyage: Voyage) -> Int {
   cost_behind(voyage, voyage.log)
     - voyage.programs.sum(program => delays_for(voyage, voyage.log, program.name))
+}
+
+// One program's part of that.
+pub spec fn sailing_on(bill: Bill, voyage: Voyage) -> Int {
+  bill.shared.units
+    + bill.requested.units
+    - bill.refund.units
+    - delays_for(voyage, voyage.log, bill.program)
 }
 
 // Whether there's nothing wrong with the invoice.
