@@ -23,6 +23,8 @@ None.
 11. If no bill is over its cap before the cuts, every bill is as it would be with no caps.
 12. A program that has a cap never pays more because of anyone's cap.
 13. No cut pays for a program's requests, work or fees.
+14. Whatever an adjustment comes to beyond all of the sailing is divided by the agreed shares, to
+    within a cent.
 
 ## Other rules
 

@@ -101,7 +101,8 @@ If there's an invoice, the log is settled first, and then its lines apply:
 - The ship lines cover the log's miles and delays, and the logged work that no line replaced. What
   they come to beyond that is the *adjustment*, which may be negative. It's divided in proportion to
   each program's *sailing*: its shared part and requests, less its refund and its requested delays.
-  If nobody has any sailing, it's divided by the agreed shares.
+  But if it's more than all of the sailing, each program takes an amount equal to its own sailing,
+  and the rest is divided by the agreed shares.
 - An invoice is refused as too low if a negative adjustment is larger than all of the sailing.
 - The ship's cost is the invoice's total, less its disputed lines. The agreed amounts and the
   departures don't change.
@@ -196,7 +197,10 @@ Most of their terms are in src/rules.stet, src/invoice_rules.stet and src/cap_ru
 - A program's fees are those for the entries that it requested, and its share of the fees that
   nobody requested, to within a cent.
 - The adjustments add up to what the ship lines come to beyond what they cover. Each is less than a
-  cent from its exact part, by sailing, or by the shares if there's no sailing.
+  cent from its exact part. That's by sailing, up to all of the sailing, and by the agreed shares for
+  whatever is beyond it.
+- So a program's adjustment is at most its own sailing and its agreed share of the whole adjustment,
+  to within a cent.
 - Ship lines alone that come to the log's cost give nobody an adjustment or a fee, and leave each
   program's work as it was logged.
 

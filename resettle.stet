@@ -150,19 +150,19 @@ pub fn settle(trip: Voyage) -> Settlement fails Refusal {
     }
   }
 
-  // The adjustment is divided by each program's sailing, or by the shares if there's none.
+  // The adjustment is divided by each program's sailing, and any of it beyond that by the shares.
   claim if succeeds and trip.invoice is some(lines) {
     adjustment = invoice_rules.adjustment(lines, trip)
     all_sailing = invoice_rules.all_sailing(trip)
     result.bills.sum(bill => bill.adjustment.units) == adjustment
       and every i, bill in result.bills {
         sailing = invoice_rules.sailing_on(bill, trip)
-        if all_sailing > 0 {
+        if adjustment < all_sailing {
           is_within_a_cent(bill.adjustment.units, adjustment, sailing, all_sailing)
         } else {
           is_within_a_cent(
-            bill.adjustment.units,
-            adjustment,
+            bill.adjustment.units - sailing,
+            adjustment - all_sailing,
             programs[i].share,
             programs.sum(program => program.share),
           )
@@ -174,9 +174,13 @@ pub fn settle(trip: Voyage) -> Settlement fails Refusal {
   // share of the whole adjustment, to within a cent.
   claim if succeeds and trip.invoice is some(lines) {
     every i, bill in result.bills {
-      beyond = bill.adjustment.units - invoice_rules.sailing_on(bill, trip)
-      (beyond - 1) * programs.sum(program => program.share)
-        < max(invoice_rules.adjustment(lines, trip), 0) * programs[i].share
+      invoice_rules.is_bearable(
+        bill.adjustment.units,
+        invoice_rules.adjustment(lines, trip),
+        invoice_rules.sailing_on(bill, trip),
+        programs[i].share,
+        programs.sum(program => program.share),
+      )
     }
   }
 

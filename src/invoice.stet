@@ -105,12 +105,24 @@ pub fn costs_by_invoice(voyage: Voyage, lines: [Line], ledger: Ledger, sailing: 
 
   claim if succeeds {
     every i, program in programs {
-      if cents(sailing) > 0 {
+      if adjustment < cents(sailing) {
         is_within_a_cent(result.adjustments[i].units, adjustment, sailing[i].units, cents(sailing))
       } else {
-        is_within_a_cent(result.adjustments[i].units, adjustment, program.share, all_shares)
+        part = result.adjustments[i].units - sailing[i].units
+        is_within_a_cent(part, adjustment - cents(sailing), program.share, all_shares)
       }
     }
+  }
+
+  claim if succeeds {
+    every i, program in programs {
+      part = result.adjustments[i].units
+      invoice_rules.is_bearable(part, adjustment, sailing[i].units, program.share, all_shares)
+    }
+  }
+
+  claim if succeeds and adjustment == 0 {
+    every part in result.adjustments { part == 0 }
   }
 
   proof invoice_rules.each_entry_is_known(voyage, log)
@@ -330,16 +342,30 @@ fn split_adjustment(billed: Money, covered: Money, sailing: [Money], shares: [In
 
   claim if -amount <= cents(sailing) { succeeds } else { fails :invoice_too_low }
   claim if succeeds { result.size == sailing.size and cents(result) == amount }
-  claim if succeeds {
-    every i in 0..sailing.size { result[i].units + sailing[i].units >= 0 }
+  claim if succeeds and amount == 0 {
+    every part in result { part == 0 }
   }
 
   claim if succeeds {
     every i in 0..sailing.size {
-      if cents(sailing) > 0 {
+      result[i].units + sailing[i].units >= 0
+        and invoice_rules.is_bearable(
+          result[i].units,
+          amount,
+          sailing[i].units,
+          shares[i],
+          shares.sum(),
+        )
+    }
+  }
+
+  claim if succeeds {
+    every i in 0..sailing.size {
+      if amount < cents(sailing) {
         is_within_a_cent(result[i].units, amount, sailing[i].units, cents(sailing))
       } else {
-        is_within_a_cent(result[i].units, amount, shares[i], shares.sum())
+        part = result[i].units - sailing[i].units
+        is_within_a_cent(part, amount - cents(sailing), shares[i], shares.sum())
       }
     }
   }
@@ -348,7 +374,15 @@ fn split_adjustment(billed: Money, covered: Money, sailing: [Money], shares: [In
   if billed < minus(covered, all_sailing) { fail Problem.invoice_too_low }
 
   adjustment = minus(billed, covered)
-  weights = if all_sailing > 0 { sailing.map(part => part.units) } else { copy shares }
+  if adjustment >= all_sailing {
+    // Each program takes as much as its own sailing, and the rest goes by the shares.
+    rest = split(minus(adjustment, all_sailing), shares)
+    return List.filled_by(sailing.size, at => plus(sailing[at], rest[at]))
+  }
+
+  weights = sailing.map(part => part.units)
   if adjustment >= 0 { return split(adjustment, weights) }
-  split(-adjustment, weights).map(part => -part)
+  parts = split(-adjustment, weights)
+  prove every i, part in parts { part <= sailing[i] }
+  parts.map(part => -part)
 }

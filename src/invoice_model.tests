@@ -96,7 +96,7 @@ test "any invoice is settled, or refused as too low, as the model has it" (
 ) {
   model = model_of(plan, steps, turns_back)
   sailing = sailing_of(model)
-  adjustment = each(Int(offset), offset - sailing.sum())
+  adjustment = each(Int(offset), offset - sailing.sum(), offset + sailing.sum())
   tally = tally_of(model, items, adjustment)
   voyage = Voyage { ..model.voyage(), invoice: tally.lines }
   if -adjustment > sailing.sum() {
@@ -119,13 +119,18 @@ test "any invoice is settled, or refused as too low, as the model has it" (
   }
 
   shares = plan.shares.map(share => Int(share))
-  parts = apportion(adjustment.abs(), if sailing.all(part => part == 0) { shares } else { sailing })
+  beyond = adjustment - sailing.sum()
   by_log = settle(model.voyage())
   expect Settlement { ..settled, cost: by_log.cost, bills: by_log.bills, invoice: none } == by_log
   for at, bill in by_log.bills {
     own_work = tally.work[at] + tally.jobs_left.filter(job => Int(job.0) == at).sum(job => job.2)
     fees = tally.fees[at] + apportion(tally.shared_fees, shares)[at]
-    adjusted = adjustment.sign() * parts[at]
+    adjusted = if beyond > 0 {
+      sailing[at] + apportion(beyond, shares)[at]
+    } else {
+      adjustment.sign() * apportion(adjustment.abs(), sailing)[at]
+    }
+
     owed = Money.units(sailing[at] + model.requested_delays[at] + own_work + adjusted + fees)
     expect settled.bills[at] == Bill {
       ..bill,

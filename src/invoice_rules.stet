@@ -170,6 +170,12 @@ pub spec fn sailing_on(bill: Bill, voyage: Voyage) -> Int {
     - delays_for(voyage, voyage.log, bill.program)
 }
 
+// Whether a program's part of an adjustment is at most its sailing and its share of the whole, to
+// within a cent.
+pub spec fn is_bearable(part: Int, whole: Int, sailing: Int, share: Int, all_shares: Int) -> Bool {
+  (part - sailing - 1) * all_shares < max(whole, 0) * share
+}
+
 // Whether there's nothing wrong with the invoice.
 pub spec fn is_sound(lines: [Line], voyage: Voyage) -> Bool {
   (every line in lines { is_known_line(line, voyage) })
