@@ -3,7 +3,7 @@ import server/scenarios { CommandResult, run_command, start_command }
 import ./caps { capped }
 import ./invoice { invoiced }
 import ./problems { Refusal }
-import ./samples { call, detour, even_split }
+import ./samples { call, detour, even_split, job }
 
 const spring: Str = embed "../examples/spring.json"
 const spring_report: Str = embed "../examples/spring.txt"
@@ -154,6 +154,21 @@ test "a cap is read, and the transfers are printed" with scenarios {
     expect run_command("", input: with_cap) == CommandResult { stdout: capped_report }
     expect run_command("--json", input: with_cap).stdout
       .contains(`"fees":0.00,"transfer":-300.00,"total":700.00,"agreed":700.00,"paid":700.00,`)
+  })
+}
+
+test "a bill that's over its cap is pointed out, and the command still exits with 0"
+    with scenarios {
+  var voyage = capped(tide: 700)
+  voyage.log[0] = call("A", job("tide", 900))
+  input = json.encode(voyage)
+  with_tool(() => {
+    printed = run_command("", input)
+    expect printed.exit_code == 0
+    expect printed.stdout.ends_with("0.00\n\ntide is 200.00 over its cap of 700.00\n")
+
+    bills = json.parse(run_command("--json", input).stdout).at("bills").json()
+    expect bills.count(`"over_cap":200.00`) == 1 and bills.count(`"over_cap":0.00`) == 2
   })
 }
 
