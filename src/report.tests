@@ -142,10 +142,32 @@ test "with caps, the printed bills add up, and the transfers cancel out" (
   if has_caps { expect column_total(rows[1..], final - 1) == 0 }
 }
 
-fn printed_bills(voyage: Voyage) -> List<Row> {
+// The table of bills, and all that's printed after it.
+fn printed_ending(voyage: Voyage) -> (Text, Text?) {
   printed = report(settle(voyage), voyage)
-  tables = printed.split_text("\n\n").list()
-  rows_of(tables[tables.size - 1])
+  (_, after_cost) = printed.cut_text("Ship's cost")
+  (_, bills) = (after_cost else panic("the report has that line")).cut_text("\n\n")
+  (table, rest) = (bills else panic("the bills come next")).cut_text("\n\n")
+  (table, rest)
+}
+
+fn printed_bills(voyage: Voyage) -> List<Row> { rows_of(printed_ending(voyage).0) }
+
+test "the report ends by naming each bill that's over its cap, and no other" (
+  trip: Trip,
+  grants: [Grant; 3],
+) {
+  voyage = trip.with_caps(grants)
+  settled = settle(voyage) catch Refusal { problem: :nobody_takes_cuts, .. } { return }
+  var expected = ""
+  for at, bill in settled.bills {
+    if voyage.programs[at].cap is some(cap) and bill.total > cap {
+      expected.add("{bill.program} is {bill.total - cap} over its cap of {cap}\n")
+    }
+  }
+
+  ending = printed_ending(voyage).1.map(lines => lines.replace(",", ""))
+  expect ending == if expected.is_empty() { none } else { expected }
 }
 
 test "any cap adds a column of transfers, even if nothing is cut" {
