@@ -22,7 +22,8 @@ None.
 10. An invoice of ship lines alone that comes to the log's cost changes no bill.
 11. If no bill is over its cap before the cuts, every bill is as it would be with no caps.
 12. A program that has a cap never pays more because of anyone's cap.
-13. No cut pays for a program's requests, work or fees.
+13. No cut pays for a program's requests, work or fees, and whoever reads the result is told of each
+    bill that's over its cap.
 14. Whatever an adjustment comes to beyond all of the sailing is divided by the agreed shares, to
     within a cent.
 
@@ -75,3 +76,5 @@ These are the program's own choices:
   before it's checked for being too low. Only whole totals have to fit, so the order of the lines
   doesn't matter.
 - A cap of 0.00 is a cap.
+- A settlement's JSON from before bills had `over_cap` is still read, with 0.00 for each. Settle its
+  voyage again to get the real figures.

@@ -34,9 +34,12 @@ The first prints:
 [examples/recall.txt](examples/recall.txt) is the report of a voyage that has a refund, and
 [examples/invoiced.txt](examples/invoiced.txt) is that of the voyage above with an invoice. If any
 program has a cap, the bills have a Transfer column, as in [examples/capped.txt](examples/capped.txt).
+If any bill is over its cap, the report ends with a blank line, and then a line for each such bill:
 
-It exits with 1 if the voyage is refused, 2 for a wrong option or unreadable input, and 3 if its
-output was lost.
+    tide is 200.00 over its cap of 700.00
+
+That still exits with 0. The command exits with 1 if the voyage is refused, 2 for a wrong option or
+unreadable input, and 3 if its output was lost.
 
 ## A voyage
 
@@ -125,6 +128,8 @@ Any caps apply last:
 - Each bill has a `transfer`, which is negative for a cut, positive for a part of the cuts, and
   otherwise 0.00. The final bill includes it, and what's due and the credit follow from that. The
   agreed amounts and what was paid don't change.
+- Each bill has an `over_cap`, which is what its final bill comes to beyond its cap. It's 0.00 if
+  the bill is within its cap, or has none.
 
 [NOTES.md](NOTES.md) has what the spec left open, what its owner has decided, and the finer rules.
 
@@ -210,6 +215,7 @@ Most of their terms are in src/rules.stet, src/invoice_rules.stet and src/cap_ru
   cap if it's over that, and nothing else is cut. But it's cut no lower than the program's work and
   fees, which include its part of the shared fees.
 - A bill that's cut still covers all of the program's work, fees and requests, less its refund.
+- Each bill's `over_cap` is exactly how far its final bill is over its cap, and otherwise 0.00.
 - The transfers add up to zero. A program with a cap is never given a part of the cuts, and each other
   program's part is less than a cent from its exact share among those that have no cap.
 - If no bill is over its cap before the cuts, every transfer is 0.00.

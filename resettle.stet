@@ -243,6 +243,11 @@ pub fn settle(trip: Voyage) -> Settlement fails Refusal {
     }
   }
 
+  // Each bill says how far it's still over its cap.
+  claim if succeeds {
+    every i, bill in result.bills { cap_rules.shows_over_cap(programs[i], bill) }
+  }
+
   // Caps only move money between programs, and never onto one that has a cap.
   claim if succeeds {
     result.bills.sum(bill => bill.transfer.units) == 0 and every i, bill in result.bills {

@@ -10,6 +10,15 @@ pub spec fn is_over_cap(program: Program, bill: Bill) -> Bool {
   program.cap is some(cap) and before_caps(bill) > cap.units
 }
 
+// Whether the bill says just how far it's over its cap in the end.
+pub spec fn shows_over_cap(program: Program, bill: Bill) -> Bool {
+  if program.cap is some(cap) and bill.total > cap {
+    bill.over_cap.units == bill.total.units - cap.units
+  } else {
+    bill.over_cap == 0
+  }
+}
+
 // What the cap has to take off the bill. The program's requests, less its refund, are set aside.
 pub spec fn cut_due(program: Program, bill: Bill) -> Int {
   cap = program.cap else return 0

@@ -12,7 +12,7 @@ pub fn apply_caps(programs: [Program], bills: [Bill]) -> List<Bill> {
 
   proved require programs.size == bills.size
   proved require cost <= Int.max_value()
-  proved require every bill in bills {
+  proved require every i, bill in bills {
     0 <= bill.refund <= bill.requested
       and bill.work >= 0
       and bill.fees >= 0
@@ -20,6 +20,7 @@ pub fn apply_caps(programs: [Program], bills: [Bill]) -> List<Bill> {
       and bill.transfer == 0
       and bill.paid >= 0
       and is_balanced(bill)
+      and cap_rules.shows_over_cap(programs[i], bill)
   }
 
   spec has_cut = any i in 0..bills.size { cap_rules.cut_due(programs[i], bills[i]) > 0 }
@@ -37,10 +38,17 @@ pub fn apply_caps(programs: [Program], bills: [Bill]) -> List<Bill> {
   claim if succeeds {
     result.size == bills.size and every i, bill in result {
       before = bills[i]
-      Bill { ..bill, transfer: 0, total: before.total, due: before.due, credit: before.credit }
-          == before
+      Bill {
+        ..bill,
+        transfer: 0,
+        total: before.total,
+        due: before.due,
+        credit: before.credit,
+        over_cap: before.over_cap,
+      } == before
         and cap_rules.before_caps(bill) == before.total.units
         and is_balanced(bill)
+        and cap_rules.shows_over_cap(programs[i], bill)
     }
   }
 
@@ -82,7 +90,10 @@ pub fn apply_caps(programs: [Program], bills: [Bill]) -> List<Bill> {
     bill.total.units - cuts[i].units <= cost - cents(cuts) and parts[i].units <= cents(parts)
   }
 
-  capped = List.filled_by(bills.size, at => with_transfer(bills[at], minus(parts[at], cuts[at])))
+  capped = List.filled_by(
+    bills.size,
+    at => with_transfer(bills[at], programs[at], minus(parts[at], cuts[at])),
+  )
   prove every i, bill in capped { bill.transfer.units == parts[i].units - cuts[i].units }
   prove capped.sum(bill => bill.transfer.units) == cents(parts) - cents(cuts)
   prove cap_rules.all_cuts(capped) == cents(cuts)
@@ -104,7 +115,14 @@ fn cut_from(bill: Bill, cap: Cost?) -> Money {
   if rest > most { minus(rest, most) } else { 0 }
 }
 
-fn with_transfer(bill: Bill, transfer: Money) -> Bill {
+fn with_transfer(bill: Bill, program: Program, transfer: Money) -> Bill {
   total = plus(bill.total, transfer)
-  Bill { ..bill, transfer, total, due: excess(total, bill.paid), credit: excess(bill.paid, total) }
+  Bill {
+    ..bill,
+    transfer,
+    total,
+    due: excess(total, bill.paid),
+    credit: excess(bill.paid, total),
+    over_cap: program.over_cap(total),
+  }
 }

@@ -33,6 +33,8 @@ fn totals(settled: Settlement) -> List<Money> { settled.bills.map(bill => bill.t
 
 fn transfers(settled: Settlement) -> List<Money> { settled.bills.map(bill => bill.transfer) }
 
+fn over_caps(settled: Settlement) -> List<Money> { settled.bills.map(bill => bill.over_cap) }
+
 const nobody_takes_cuts: Refusal = Refusal { problem: :nobody_takes_cuts }
 
 fn refusal_of(voyage: Voyage) -> Refusal? {
@@ -120,10 +122,13 @@ test "a program at its cap pays for its own detour" {
   settled = settle(with_detour(capped(tide: 700)))
   expect transfers(settled) == [-300, 150, 150]
   expect totals(settled) == [2200, 550, 550]
+  expect over_caps(settled) == [1500, 0, 0]
 }
 
 test "a detour uses up none of a cap" {
-  expect totals(settle(with_detour(capped(tide: each(1000, 2500))))) == [2500, 400, 400]
+  (cap, over): (Cost, Money) = each((1000, 1500), (2500, 0))
+  settled = settle(with_detour(capped(tide: cap)))
+  expect (totals(settled), over_caps(settled)) == ([2500, 400, 400], [over, 0, 0])
 }
 
 test "a requested delay uses up none of a cap, so nobody has to take a cut" {
@@ -131,6 +136,7 @@ test "a requested delay uses up none of a cap, so nobody has to take a cut" {
   voyage.log[1] = delay(:request("tide"), 0, 600)
   settled = settle(voyage)
   expect (totals(settled), transfers(settled)) == ([1300, 250, 250], [0, 0, 0])
+  expect over_caps(settled) == [600, 0, 0]
 }
 
 test "a refund comes off the requests that are set aside" {
@@ -139,6 +145,7 @@ test "a refund comes off the requests that are set aside" {
   settled = settle(voyage)
   expect (settled.bills[0].requested, settled.bills[0].refund) == (1500, 500)
   expect (totals(settled), transfers(settled)) == ([1000, 0, 0], [0, 0, 0])
+  expect over_caps(settled) == [300, 0, 0]
 }
 
 test "a cap covers all of the adjustment, and the fee for a request counts toward it" {
@@ -147,6 +154,7 @@ test "a cap covers all of the adjustment, and the fee for a request counts towar
   expect settled.bills.map(bill => bill.adjustment) == [230, 40, 40]
   expect transfers(settled) == [-570, -340, 910]
   expect totals(settled) == [2200, 100, 1350]
+  expect over_caps(settled) == [1500, 0, 0]
 }
 
 test "nothing is cut if a negative adjustment takes off more than the shared part" {
@@ -166,6 +174,18 @@ test "a bill isn't cut below the program's invoiced work, fees and requested del
   voyage.log += [delay(:request("tide"), 1, 40)]
   voyage.invoice = [ship(each(1250, 2050)), work("tide", "A", 260), fee(40), fee(7, 4)]
   expect totals(settle(voyage))[0] == 260 + 20 + 7 + 50
+}
+
+test "a bill says how far its work or its fees took it over its cap" {
+  var voyage = capped(tide: 700)
+  expect over_caps(settle(voyage)) == [0, 0, 0]
+
+  by_fees = settle(Voyage { ..voyage, invoice: [ship(1800), fee(1200)] })
+  expect (totals(by_fees), over_caps(by_fees)) == ([800, 1100, 1100], [100, 0, 0])
+
+  voyage.log[0] = call("A", job("tide", 900))
+  by_work = settle(voyage)
+  expect (totals(by_work), over_caps(by_work)) == ([900, 800, 800], [200, 0, 0])
 }
 
 test "a bill that's over its cap, with nothing to cut, needs nobody to take a cut" {

@@ -79,6 +79,7 @@ test "any caps are applied, or refused, as the model has it" (trip: Trip, grants
       total,
       due: max(total - bill.paid, 0),
       credit: max(bill.paid - total, 0),
+      over_cap: if voyage.programs[at].cap is some(cap) { max(total - cap, 0) } else { 0 },
     }
   }
 }

@@ -4,6 +4,7 @@ import ./caps { capped }
 import ./invoice { invoiced }
 import ./problems { Refusal }
 import ./samples { call, detour, even_split, job }
+import ../resettle { Settlement }
 
 const spring: Str = embed "../examples/spring.json"
 const spring_report: Str = embed "../examples/spring.txt"
@@ -66,7 +67,7 @@ test "the settlement can be printed as JSON" with scenarios {
     + `{"entry":2,"miles":0,"amount":0.00,"outcome":"weather_loss"}],`
     + `"bills":[{"program":"tide","shared":15.00,"requested":3.00,"refund":0.00,"work":0.00,`
     + `"adjustment":0.00,"fees":0.00,"transfer":0.00,"total":18.00,"agreed":15.00,`
-    + `"paid":20.00,"due":0.00,"credit":2.00}]}`
+    + `"paid":20.00,"due":0.00,"credit":2.00,"over_cap":0.00}]}`
   with_tool(() => {
     expect run_command("--json", input: short_voyage) == CommandResult { stdout: expected + "\n" }
   })
@@ -90,7 +91,7 @@ test "an invoice is read, and its outcomes are printed, as JSON" with scenarios 
     `{"kind": "ship", "item": "Off hire", "amount": -30}`,
   ]
   ending = `"work":400.00,"adjustment":110.00,"fees":105.00,"transfer":0.00,"total":1715.00,`
-    + `"agreed":1000.00,"paid":1000.00,"due":715.00,"credit":0.00}],`
+    + `"agreed":1000.00,"paid":1000.00,"due":715.00,"credit":0.00,"over_cap":0.00}],`
     + `"invoice":{"total":3060.00,"disputed":400.00,"logged":2300.00,"lines":[`
     + `{"line":1,"amount":2300.00,"outcome":"ship"},`
     + `{"line":2,"amount":260.00,"outcome":{"charged":"tide"}},`
@@ -170,6 +171,12 @@ test "a bill that's over its cap is pointed out, and the command still exits wit
     bills = json.parse(run_command("--json", input).stdout).at("bills").json()
     expect bills.count(`"over_cap":200.00`) == 1 and bills.count(`"over_cap":0.00`) == 2
   })
+}
+
+test "a settlement that was saved before bills had over_cap is still read" {
+  settled = settle(capped(tide: 700))
+  saved = json.encode(settled).replace(`,"over_cap":0.00`, "")
+  expect not saved.contains("over_cap") and json.decode_strict<Settlement>(saved) == settled
 }
 
 test "a cap of null is the same as none" with scenarios {

@@ -4,7 +4,7 @@ import ./charges { Departure, Outcome }
 import ./invoice { LineOutcome, SettledInvoice, SettledLine }
 import ./money { Money }
 import ./settlement { Bill, Settlement }
-import ./voyage { Entry, Line, Voyage }
+import ./voyage { Entry, Line, Program, Voyage }
 
 // `voyage` is the one that was settled.
 pub fn report(settlement: Settlement, voyage: Voyage) -> Text {
@@ -20,6 +20,10 @@ pub fn report(settlement: Settlement, voyage: Voyage) -> Text {
 
   sections.push(cost_table(settlement))
   sections.push(bill_table(settlement, voyage.programs.any(program => program.cap is not none)))
+  if settlement.bills.any(bill => bill.over_cap > 0) {
+    sections.push(over_cap_lines(settlement.bills, voyage.programs))
+  }
+
   sections.join("\n")
 }
 
@@ -135,6 +139,18 @@ fn bill_row(bill: Bill, has_invoice: Bool, has_caps: Bool) -> List<Text> {
   if has_caps { amounts.push(bill.transfer) }
   amounts.extend([bill.total, bill.paid, bill.due, bill.credit])
   [bill.program] + amounts.map(amount)
+}
+
+// These are a table of one column, so that a name is made safe to print as it is in the others.
+fn over_cap_lines(bills: [Bill], programs: [Program]) -> Text {
+  var rows = List<List<Text>>()
+  for at, bill in bills {
+    if programs[at].cap is some(cap) and bill.over_cap > 0 {
+      rows.push(["{bill.program} is {amount(bill.over_cap)} over its cap of {amount(cap)}"])
+    }
+  }
+
+  format_table(rows, [:left])
 }
 
 fn amount(money: Money) -> Text { money.text().with_commas() }

@@ -1,5 +1,5 @@
 // Reads the figures back from the printed report, as someone who checks a bill would.
-import ./caps { capped }
+import ./caps { capped, with_detour }
 import ./caps_model { Grant, Trip }
 import ./invoice_model { Item, with_invoice }
 import ./model { Plan, Step, model_of }
@@ -168,6 +168,13 @@ test "the report ends by naming each bill that's over its cap, and no other" (
 
   ending = printed_ending(voyage).1.map(lines => lines.replace(",", ""))
   expect ending == if expected.is_empty() { none } else { expected }
+}
+
+test "each bill that's over its cap has one line, whatever its program's name" {
+  var voyage = Voyage { ..with_detour(capped(tide: 1000, surf: 0)), invoice: [ship(3300), fee(40)] }
+  voyage.programs[2].name = "surf\nwave"
+  expect printed_ending(voyage).1
+    == "tide is 1,500.00 over its cap of 1,000.00\nsurf\u{fffd}wave is 10.00 over its cap of 0.00\n"
 }
 
 test "any cap adds a column of transfers, even if nothing is cut" {

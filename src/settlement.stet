@@ -1,5 +1,6 @@
 // Turns a voyage into a final bill for each program.
 import json { Json }
+import ./cap_rules
 import ./caps { apply_caps }
 import ./charges { Departure, assign_changes }
 import ./invoice { Costs, SettledInvoice, costs_by_invoice, costs_by_log }
@@ -35,7 +36,8 @@ pub data Bill {
   agreed: Money,      // what the total would have been if all had gone to plan
   paid: Money,
   due: Money,
-  credit: Money,  // toward the next voyage
+  credit: Money,        // toward the next voyage
+  over_cap: Money = 0,  // what the total comes to beyond the program's cap, if it has one
 }
 
 // The claims are on its caller, `settle` in resettle.stet.
@@ -202,6 +204,7 @@ fn write_bills(
         and bill.paid == (programs[i].paid else bill.agreed)
         and bill.paid + bill.due - bill.credit == bill.total
         and min(bill.due, bill.credit) == 0
+        and cap_rules.shows_over_cap(programs[i], bill)
     }
   }
 
@@ -246,6 +249,7 @@ fn write_bills(
       paid,
       due: excess(total, paid),
       credit: excess(paid, total),
+      over_cap: program.over_cap(total),
     })
   }
 

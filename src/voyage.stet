@@ -1,7 +1,7 @@
 // What was agreed, and what happened.
 import json { Json }
 import ./distances { Distances, Miles }
-import ./money { Cost, Money }
+import ./money { Cost, Money, excess }
 import ./problems { Problem }
 import ./route { Route }
 
@@ -23,6 +23,9 @@ pub data Program {
   paid: Cost? = none,  // what it paid ahead, if that wasn't the agreed amount
   cap: Cost? = none,   // the most that it can pay, if it's on a fixed grant
 }
+
+// What a bill of this much comes to beyond the program's cap, if it has one.
+internal fn Program.over_cap(self, total: Money) -> Money { excess(total, @cap else return 0) }
 
 pub data Stop { place: Text, work: List<Job> = [] }
 pub data Job { program: Text, cost: Cost }
