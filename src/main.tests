@@ -223,6 +223,20 @@ test "a refusal shows a stray space in a name" with scenarios {
   with_tool(() => { expect run_command("", input) == refused(message) })
 }
 
+// Runs the example of a cap, with these as the rows of its table.
+fn run_with_rows(rows: Str) -> CommandResult {
+  run_command("", input: with_cap.replace(`"Port": { "A": 50 }`, rows))
+}
+
+test "a refusal names a place in the same way, with or without an escape" with scenarios {
+  name = each(`"Nouméa"`, `"Noum\u00e9a"`)
+  with_tool(() => {
+    expect run_with_rows(name + `: {"A": -1}`) == refused(`"distances.Nouméa.A": can't be negative`)
+    expect run_with_rows(`"A": {` + name + ": -1}")
+      == refused(`"distances.A.Nouméa": can't be negative`)
+  })
+}
+
 test "nothing that decides who pays, or how much, is guessed if it's left out" with scenarios {
   (before, after, path) = each(
     (`"cost_per_mile": 85.00,`, "", "cost_per_mile"),
