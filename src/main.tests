@@ -237,6 +237,46 @@ test "a refusal names a place in the same way, with or without an escape" with s
   })
 }
 
+// Spells a name as a JSON string, with an escape for each character that the mask picks.
+fn spelled(name: Str, mask: u8) -> Text {
+  var spelling = ""
+  for at, char in name.char_list() {
+    code = Int(char)
+    if (mask >> (at % 8)) & 1 == 0 {
+      spelling.add(json.quote("{char}").trim_prefix(`"`).trim_suffix(`"`))
+    } else if code <= 0xffff {
+      spelling.add(`\u` + code.hex(4))
+    } else {
+      (high, low) = (0xd800 + (code - 0x10000) / 0x400, 0xdc00 + code % 0x400)
+      spelling.add(`\u` + high.hex(4) + `\u` + low.hex(4))
+    }
+  }
+
+  `"` + spelling + `"`
+}
+
+test "any refusal is one line that has the name, however the JSON spells it" (name: Text, mask: u8)
+    with scenarios {
+  (before, after) = each(
+    (`"A": 50 }`, `"A": 50 }, NAME: {"A": -1}`),
+    (`"A": 50`, `NAME: "far"`),
+    (`"A": 50`, "NAME: 1,\nNAME: 2"),
+    (`"share": 2`, `"share": 2, NAME: null`),
+    (`"weather"`, `{"request": NAME}`),
+  )
+  input = with_cap.replace(before, after)
+  with_tool(() => {
+    plain = run_command("", input: input.replace("NAME", json.quote(name)))
+    expect run_command("", input: input.replace("NAME", spelled(name, mask))) == plain
+    if plain.exit_code == 0 { return }
+
+    expect not plain.stderr.trim_suffix("\n").chars.any(char => char.is_unsafe_to_print())
+    if json.quote(name).size <= 100 and not name.chars.any(char => char.is_unsafe_to_print()) {
+      expect plain.stderr.contains(name)
+    }
+  })
+}
+
 test "nothing that decides who pays, or how much, is guessed if it's left out" with scenarios {
   (before, after, path) = each(
     (`"cost_per_mile": 85.00,`, "", "cost_per_mile"),
