@@ -3,8 +3,9 @@ import cli
 import io
 import json
 import system
+import ./reading { explain, read_voyage }
 import ./report { report }
-import ../resettle { Voyage, settle }
+import ../resettle { settle }
 
 // Settles a shared voyage, given as JSON in FILE or on standard input.
 data Options {
@@ -28,8 +29,7 @@ fn main() -> u8 {
     return stop(unreadable_input, "{e}")
   }
 
-  // Reading is strict, since a misspelled field would otherwise drop out of the bills unnoticed.
-  voyage = json.decode_strict<Voyage>(input) catch e { return stop(bad_voyage, e.public_message()) }
+  voyage = read_voyage(input) catch e { return stop(bad_voyage, explain(e)) }
   settlement = settle(voyage) catch refusal { return stop(bad_voyage, "{refusal}") }
   finish(if options.json { json.encode(settlement) + "\n" } else { report(settlement, voyage) })
 }
@@ -42,5 +42,7 @@ fn finish(output: Str) -> u8 {
 }
 
 fn stop(exit_code: u8, message: Str) -> u8 {
-  io.report(exit_code, "resettle: {system.unquoted_line(message)}")
+  // `unquoted_line` escapes every other control character.
+  line = system.unquoted_line(message.replace("\t", `\x09`))
+  io.report(exit_code, "resettle: {line}")
 }

@@ -4,7 +4,7 @@ import ./caps { capped }
 import ./invoice { invoiced }
 import ./problems { Refusal }
 import ./samples { call, detour, even_split, job }
-import ../resettle { Settlement }
+import ../resettle { Settlement, Voyage }
 
 const spring: Str = embed "../examples/spring.json"
 const spring_report: Str = embed "../examples/spring.txt"
@@ -237,6 +237,42 @@ test "a refusal names a place in the same way, with or without an escape" with s
   })
 }
 
+test "a name that takes many escapes isn't cut short, and one that needs them isn't garbled"
+    with scenarios {
+  (name, shown) = each(
+    ("Петропавловск-Камчатский", "Петропавловск-Камчатский"),
+    (`"St" Paul\u00e9`, `"St" Paul\u00e9`),
+    ("Dutch\nHarbor\t\u{1b}", `Dutch\x0aHarbor\x09\x1b`),
+  )
+  with_tool(() => {
+    expect run_with_rows(spelled(name, each(0, 0xff)) + `: {"A": -1}`)
+      == refused("\"distances.{shown}.A\": can't be negative")
+  })
+}
+
+test "a misspelled field gets the same advice with an escape" with scenarios {
+  with_tool(() => {
+    expect run_spring_with(`"miles"`, `"m\u0069le"`) == run_spring_with(`"miles"`, `"mile"`)
+  })
+}
+
+test "a syntax error in one long line is at the byte where the input has it" with scenarios {
+  with_tool(() => {
+    expect run_command("", input: `{"start":"Noum\u00e9a" x}`)
+      == refused("must be JSON, but has a syntax error at byte 23")
+  })
+}
+
+test "a refusal's line and column are those of the input as it's written" with scenarios {
+  (rest, message) = each(
+    (`: {} }, "x": {`, `"x": line 10: the name at column 39 isn't allowed here`),
+    (`: {} x`, "must be JSON, but has a syntax error at line 10, column 36"),
+  )
+  with_tool(() => {
+    expect run_with_rows(`"Noum\u00e9a"` + rest) == refused(message)
+  })
+}
+
 // Spells a name as a JSON string, with an escape for each character that the mask picks.
 fn spelled(name: Str, mask: u8) -> Text {
   var spelling = ""
@@ -357,7 +393,7 @@ test "damaged input is refused, or its bills still add up" (position: u16, new_b
   var input = copy each(spring, with_invoice, with_cap).bytes
   index = Int(position) % input.size
   if new_byte is some(byte) { input[index] = byte } else { input.truncate(index) }
-  damaged = json.decode_strict<Voyage>(input) catch json.Error(_) { return }
+  damaged = read_voyage(input) catch json.Error(_) { return }
   settled = settle(damaged) catch Refusal(_) { return }
   expect settled.bills.sum(bill => bill.total) == settled.cost
 }
