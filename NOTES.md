@@ -34,7 +34,7 @@ The owner has decided these:
 - Work on a detour is billed, even at a station whose stop was skipped, before the detour or after
   it. Rule 3 is about the stop that was given up, and a call or an early call for that is refused.
 - "As it then stood" is when the ship turns aside. A later skip doesn't change a charge, even if it
-  cancels the leg back.
+  cancels the leg back, or the same program requested both.
 - The log's cost is the miles sailed at the agreed price, the work done, and the cost of each delay.
   Without an invoice, that's the ship's cost.
 - An early call at the next stop is what the log says it is. So it has a reason, is listed at 0.00,
@@ -44,8 +44,11 @@ The owner has decided these:
   would have paid for it.
 - No bill is negative, so savings beyond all of the shared costs are refunded.
 - The only reasons are weather and one program's request. A breakdown has to be logged as weather.
-- A work line names a place and not a visit, even if the ship both skipped that place and stopped
-  there. README.md gives that limit.
+- A work line names a place and not a visit, so it replaces the program's work on every visit there,
+  even if the ship also skipped that place. README.md gives that limit, and the next two.
+- A weather detour splits a requested diversion, and a delay doesn't.
+- The adjustment spreads any cost that's in a ship line and missing from the log.
+- Any program may request a skip, even of another program's station.
 - A cap never cuts a program's work, fees or requests, so a bill may stay over its cap.
 
 These are the program's own choices:
@@ -54,7 +57,6 @@ These are the program's own choices:
   first.
 - A program may have a share of 0, and then pays only for its own requests and work, and the fees
   and the part of an adjustment that go with those requests.
-- Any program may request a skip, even of another program's station.
 - If the route stops at a place twice, a skip or an early call takes the next of those stops.
 - A detour to a place that's still ahead is an extra visit, and the planned stop stays on the route.
 - The last stop can be skipped too, so a voyage can end early or at another port.

@@ -131,7 +131,25 @@ Any caps apply last:
 - Each bill has an `over_cap`, which is what its final bill comes to beyond its cap. It's 0.00 if
   the bill is within its cap, or has none.
 
-[NOTES.md](NOTES.md) has what the spec left open, what its owner has decided, and the finer rules.
+[NOTES.md](NOTES.md) has what the spec's owner has decided, and the finer rules.
+
+## Limits, and how to avoid them
+
+- **A weather detour splits a requested diversion, and a delay doesn't.** The parts are then settled
+  apart, so the program may be charged for one while everyone shares what the other saves. If the
+  ship shelters during a diversion, log that as a `delay` for weather, with its extra miles and cost.
+- **A skip that's logged after a detour doesn't change its charge,** even if one program requested
+  both. So a program that swaps a station for its own buoy may pay for only a few extra miles, while
+  everyone shares the rest of the trip. If the two were decided together, log the skip first.
+- **A work line replaces the program's logged work on every visit to that place.** If the rest of
+  that work is still in a ship line, the adjustment spreads it. So invoice all of a program's work at
+  a place as work lines, and leave it out of the ship lines. Or log all of it, and have no work line
+  there.
+- **The adjustment spreads any cost that's in a ship line and missing from the log,** such as a
+  requested delay that was logged with no cost, or work that wasn't logged. So log each delay's miles
+  and cost, and all of the work. Or take that cost out of the ship line, and invoice it as a work
+  line, or as a fee with the `entry` of the request. Work at a skipped station has to be on a work
+  line to be disputed.
 
 ## The library
 
@@ -258,7 +276,9 @@ Stet that builds a `Voyage` with one is stopped by a panic before it reaches `se
 - Who gets a spare cent. So it's only tested that no spare cent moves when you add an invoice that
   matches the log, and that the bills before the cuts have the same spare cents as with no caps.
 - Which problem a refusal names, its words, and that it names an entry or a line when there is one.
-- Reading and writing JSON, the printed report, and the command's exit codes.
+  That includes its being one line, and the same however the JSON spells a name.
+- Reading and writing JSON, the printed report, including its lines for bills that are over their
+  caps, and the command's exit codes.
 
 Generated voyages, invoices and caps are compared with a slow model, and their reports are read back
 and added up. A script settles a voyage of 30,000 stations, an invoice of 50,001 lines with and
