@@ -282,4 +282,5 @@ Stet that builds a `Voyage` with one is stopped by a panic before it reaches `se
 
 Generated voyages, invoices and caps are compared with a slow model, and their reports are read back
 and added up. A script settles a voyage of 30,000 stations, an invoice of 50,001 lines with and
-without caps, and a diversion of 60,000 entries.
+without caps, and a diversion of 60,000 entries. It also has the invoiced voyage refused, with an
+escape in each program's name.

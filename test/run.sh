@@ -69,8 +69,23 @@ PYTHON
 "$PROGRAM" capped.json | tr -s ' ' > report
 grep -qx "Ship's cost 321,000.00" report
 before='2,500.00 200.00 0.00 400.00 10.00 100.00'
-[ "$(grep -c "^p[0-9]*[02468] $before -210.00 3,000.00 3,300.00 0.00 300.00$" report)" = 50 ]
-[ "$(grep -c "^p[0-9]*[13579] $before 210.00 3,420.00 3,300.00 120.00 0.00$" report)" = 50 ]
+[ "$(grep -c "^p[0-9]*[02468] $before -10.00 3,200.00 3,300.00 0.00 100.00$" report)" = 50 ]
+[ "$(grep -c "^p[0-9]*[13579] $before 10.00 3,220.00 3,300.00 0.00 80.00$" report)" = 50 ]
+[ "$(tail -n 50 report | grep -c '^p[0-9]*[02468] is 200.00 over its cap of 3,000.00$')" = 50 ]
+
+# The invoiced voyage again, with an escape in each program's name, and a negative distance.
+python3 - > escaped.json <<'PYTHON'
+import json, re
+
+voyage = json.load(open("invoiced.json"))
+voyage["distances"]["Noum\u00e9a"] = {"a0": -1}
+print(re.sub(r'"p(\d)', r'"\\u0070\1', json.dumps(voyage)))
+PYTHON
+
+code=0
+"$PROGRAM" escaped.json 2> err || code=$?
+[ "$code" = 1 ]
+grep -qxF "resettle: \"distances.Nouméa.a0\": can't be negative" err
 
 code=0
 head -c 1000 voyage.json | "$PROGRAM" > out 2> err || code=$?
