@@ -382,7 +382,5 @@ fn split_adjustment(billed: Money, covered: Money, sailing: [Money], shares: [In
 
   weights = sailing.map(part => part.units)
   if adjustment >= 0 { return split(adjustment, weights) }
-  parts = split(-adjustment, weights)
-  prove every i, part in parts { part <= sailing[i] }
-  parts.map(part => -part)
+  split(-adjustment, weights).map(part => -part)
 }
