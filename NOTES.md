@@ -2,7 +2,10 @@
 
 ## Open questions about the spec
 
-None.
+- **Should the position in a refusal depend on how names are spelled?** A refusal should read the same
+  however the JSON spells a name. But one for a syntax error or an unknown field may give a column or
+  a byte's number, and an earlier escape moves that. It's kept as the true position in the input,
+  since any other would send the reader to the wrong spot.
 
 ## Rules that must always hold
 
@@ -69,8 +72,8 @@ These are the program's own choices:
 - Names have to match exactly, and an unknown JSON field is refused.
 - A refusal puts each name of a program or a place between double quotes, and doesn't escape a quote
   inside one. If the name is part of a JSON path, the quotes go round the whole path.
-- A refusal reads the same however the JSON spells a name. But a line, a column or a byte's number
-  is that of the input as it's written, so an earlier escape can move it.
+- A refusal reads the same however the JSON spells a name, but for any position that it gives. A
+  control character in a name, even a tab, is shown by its code, as in `\x0a`.
 - If a diversion's sum is too large to settle, the refusal names its first entry.
 - Log entries and invoice lines count from 1, except in a JSON path such as `log[2].miles`, which
   counts from 0.

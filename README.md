@@ -276,7 +276,8 @@ Stet that builds a `Voyage` with one is stopped by a panic before it reaches `se
 - Who gets a spare cent. So it's only tested that no spare cent moves when you add an invoice that
   matches the log, and that the bills before the cuts have the same spare cents as with no caps.
 - Which problem a refusal names, its words, and that it names an entry or a line when there is one.
-  That includes its being one line, and the same however the JSON spells a name.
+  That includes its being one line, and the same however the JSON spells a name, but for a position
+  in the input.
 - Reading and writing JSON, the printed report, including its lines for bills that are over their
   caps, and the command's exit codes.
 
