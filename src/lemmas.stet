@@ -1,7 +1,8 @@
 // What follows from the rules for diversions, whatever the code does.
 import ./rules {
   added_by_last, cost_ahead, cost_behind, counted_at_last, diverted_for, extra_costs,
-  keeps_to_route, latest_diversion, net_extra_costs, saved, still_to_come, strays_once,
+  keeps_to_route, latest_diversion, net_extra_costs, saved, still_to_come, strays_once, always_fits,
+  fits, has_distances, is_sound, stays_sound_when_cut, totals_fit,
 }
 import ./voyage { Entry, Voyage }
 
@@ -35,6 +36,33 @@ pub proof fn netting_adds_nothing(voyage: Voyage, size: Int) {
     netting_adds_nothing(voyage, size - 1)
     is_counted_once(voyage, size - 1)
   }
+}
+
+// When the log ends, its miles and delays have cost just what was planned and added, less savings.
+pub proof fn whole_log_is_settled(voyage: Voyage) {
+  require is_sound(voyage)
+
+  spec log = voyage.log
+
+  claim cost_behind(voyage, log)
+    == cost_ahead(voyage, []) + net_extra_costs(voyage, log) - saved(voyage, log)
+  claim if always_fits(voyage) { totals_fit(voyage, log) }
+
+  netting_adds_nothing(voyage, log.size)
+
+  // No diversion has more to come, and no stop is left to sail to.
+  prove log[..log.size] == log and still_to_come(voyage, log) == 0
+  prove cost_ahead(voyage, log) == 0
+}
+
+// What holds all through a voyage holds before its first entry, and after its last.
+pub proof fn holds_at_both_ends(voyage: Voyage) {
+  claim if is_sound(voyage) { has_distances(voyage, []) }
+  claim if always_fits(voyage) { fits(voyage, []) }
+  claim if is_sound(voyage) and always_fits(voyage) { totals_fit(voyage, voyage.log) }
+
+  stays_sound_when_cut(voyage, voyage.log, 0)
+  if is_sound(voyage) { whole_log_is_settled(voyage) }
 }
 
 pub proof fn totals_only_grow(voyage: Voyage, log: [Entry], size: Int) {
