@@ -1,6 +1,7 @@
 // Resettles a shared service voyage. Describe it as a Voyage, and pass that to `settle`.
 pub module
 
+import ./src/bills
 import ./src/cap_rules
 import ./src/caps { apply_caps }
 import ./src/charges
@@ -35,7 +36,7 @@ pub type Cost = money.Cost
 
 // What comes out.
 pub type Settlement = settlement.Settlement
-pub type Bill = settlement.Bill
+pub type Bill = bills.Bill
 pub type Departure = charges.Departure
 pub type Outcome = charges.Outcome
 pub type SettledInvoice = invoice.SettledInvoice
@@ -222,8 +223,7 @@ pub fn settle(trip: Voyage) -> Settlement fails Refusal {
         programs.sum(program => program.share),
       )
         and bill.requested.units == rules.requested_by(trip, log, bill.program)
-        and bill.total - bill.transfer
-          == bill.shared + bill.requested - bill.refund + bill.work + bill.adjustment + bill.fees
+        and bill.total.units == rules.sum_of_parts(bill)
     }
   }
 
@@ -255,9 +255,11 @@ pub fn settle(trip: Voyage) -> Settlement fails Refusal {
     }
   }
 
-  // If no bill is over its cap, nothing is moved.
+  // If no bill is over its cap before the cuts, nothing is moved.
   claim if succeeds
-      and (every i, bill in result.bills { not cap_rules.is_over_cap(programs[i], bill) }) {
+      and (every i, bill in result.bills {
+        not cap_rules.is_over_cap_before_cuts(programs[i], bill)
+      }) {
     every bill in result.bills { bill.transfer == 0 }
   }
 
@@ -351,9 +353,7 @@ pub fn settle(trip: Voyage) -> Settlement fails Refusal {
   // What was paid beyond the bill is credit.
   claim if succeeds {
     every i, bill in result.bills {
-      bill.paid == (programs[i].paid else bill.agreed)
-        and bill.paid + bill.due - bill.credit == bill.total
-        and min(bill.due, bill.credit) == 0
+      bill.paid == (programs[i].paid else bill.agreed) and rules.is_balanced(bill)
     }
   }
 

@@ -1,16 +1,16 @@
 // The rules for caps, as the claims state them. Like those in rules.stet, they use none of the code
 // that they judge, and their amounts are in cents.
+import ./bills { Bill }
 import ./money { is_within_a_cent }
-import ./settlement { Bill }
 import ./voyage { Program }
 
 pub spec fn before_caps(bill: Bill) -> Int { bill.total.units - bill.transfer.units }
 
-pub spec fn is_over_cap(program: Program, bill: Bill) -> Bool {
+pub spec fn is_over_cap_before_cuts(program: Program, bill: Bill) -> Bool {
   program.cap is some(cap) and before_caps(bill) > cap.units
 }
 
-// Whether the bill says just how far it's over its cap in the end.
+// Whether the bill says just how far it's over its cap after the cuts.
 pub spec fn shows_over_cap(program: Program, bill: Bill) -> Bool {
   if program.cap is some(cap) and bill.total > cap {
     bill.over_cap.units == bill.total.units - cap.units

@@ -1,8 +1,9 @@
 // Applies the programs' caps, once the rest of the voyage has been settled.
+import ./bills { Bill }
 import ./cap_rules
-import ./money { Cost, Money, add_up, cents, excess, minus, plus, split }
+import ./money { Cost, Money, add_up, cents, minus, plus, split }
 import ./problems { Problem }
-import ./settlement { Bill }
+import ./rules
 import ./voyage { Program }
 
 // Cuts each bill that's over its cap, apart from its requests, and divides the cuts among the
@@ -19,7 +20,8 @@ pub fn apply_caps(programs: [Program], bills: [Bill]) -> List<Bill> {
       and bill.work.units + bill.fees.units <= bill.total.units
       and bill.transfer == 0
       and bill.paid >= 0
-      and is_balanced(bill)
+      and bill.total.units == rules.sum_of_parts(bill)
+      and rules.is_balanced(bill)
       and cap_rules.shows_over_cap(programs[i], bill)
   }
 
@@ -47,7 +49,8 @@ pub fn apply_caps(programs: [Program], bills: [Bill]) -> List<Bill> {
         over_cap: before.over_cap,
       } == before
         and cap_rules.before_caps(bill) == before.total.units
-        and is_balanced(bill)
+        and bill.total.units == rules.sum_of_parts(bill)
+        and rules.is_balanced(bill)
         and cap_rules.shows_over_cap(programs[i], bill)
     }
   }
@@ -90,21 +93,14 @@ pub fn apply_caps(programs: [Program], bills: [Bill]) -> List<Bill> {
     bill.total.units - cuts[i].units <= cost - cents(cuts) and parts[i].units <= cents(parts)
   }
 
-  capped = List.filled_by(
-    bills.size,
-    at => with_transfer(bills[at], programs[at], minus(parts[at], cuts[at])),
-  )
-  prove every i, bill in capped { bill.transfer.units == parts[i].units - cuts[i].units }
-  prove capped.sum(bill => bill.transfer.units) == cents(parts) - cents(cuts)
+  transfers = List.filled_by(bills.size, at => minus(parts[at], cuts[at]))
+  prove every i, transfer in transfers { transfer.units == parts[i].units - cuts[i].units }
+  prove cents(transfers) == cents(parts) - cents(cuts)
+  capped = with_transfers(programs, bills, transfers)
+  prove every i, bill in capped { max(-bill.transfer.units, 0) == cuts[i].units }
   prove cap_rules.all_cuts(capped) == cents(cuts)
 
   capped
-}
-
-// Whether what's due and the credit follow from the total and what was paid.
-spec fn is_balanced(bill: Bill) -> Bool {
-  bill.paid.units + bill.due.units - bill.credit.units == bill.total.units
-    and min(bill.due, bill.credit) == 0
 }
 
 // The program pays its requests in full, so they're set aside. The rest is cut to the cap, but
@@ -115,14 +111,28 @@ fn cut_from(bill: Bill, cap: Cost?) -> Money {
   if rest > most { minus(rest, most) } else { 0 }
 }
 
-fn with_transfer(bill: Bill, program: Program, transfer: Money) -> Bill {
-  total = plus(bill.total, transfer)
-  Bill {
-    ..bill,
-    transfer,
-    total,
-    due: excess(total, bill.paid),
-    credit: excess(bill.paid, total),
-    over_cap: program.over_cap(total),
+fn with_transfers(programs: [Program], bills: [Bill], transfers: [Money]) -> List<Bill> {
+  proved require programs.size == bills.size == transfers.size
+  proved require every i, bill in bills {
+    bill.transfer == 0
+      and bill.paid >= 0
+      and bill.total.units == rules.sum_of_parts(bill)
+      and 0 <= bill.total.units + transfers[i].units <= Int.max_value()
   }
+
+  claim succeeds and result.size == bills.size and every i, bill in result {
+    bill.transfer == transfers[i] and bill.total.units == bills[i].total.units + transfers[i].units
+  }
+
+  claim succeeds
+    and result.sum(bill => bill.transfer.units) == cents(transfers)
+    and result.sum(bill => bill.total.units)
+      == bills.sum(bill => bill.total.units) + cents(transfers)
+
+  var capped = List<Bill>()
+  for at, bill in bills {
+    capped.push(Bill { ..bill, transfer: transfers[at] }.totaled(programs[at].cap))
+  }
+
+  capped
 }

@@ -1,11 +1,11 @@
 // The rules for an invoice, as the claims state them. Like those in rules.stet, they use none of
 // the code that they judge, and their amounts are in cents.
+import ./bills { Bill }
 import ./invoice { LineOutcome, SettledInvoice, SettledLine }
 import ./rules {
   are_for_known, cost_behind, cost_of, cost_to, delays_for, is_known, knows_its_programs,
   reason_for, ship_cost, work_done,
 }
-import ./settlement { Bill }
 import ./voyage { Entry, Job, Line, Voyage }
 
 pub spec fn is_at(entry: Entry, place: Str) -> Bool {

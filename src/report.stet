@@ -1,9 +1,10 @@
 // A settlement as text for people to read.
 import unicode { Align, format_table }
+import ./bills { Bill }
 import ./charges { Departure, Outcome }
 import ./invoice { LineOutcome, SettledInvoice, SettledLine }
 import ./money { Money }
-import ./settlement { Bill, Settlement }
+import ./settlement { Settlement }
 import ./voyage { Entry, Line, Program, Voyage }
 
 // `voyage` is the one that was settled.

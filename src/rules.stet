@@ -1,5 +1,6 @@
 // The billing rules, as the claims state them. They're worked out from the voyage alone, and use
 // none of the code that they judge. Amounts are in cents, and `log` is the voyage's log so far.
+import ./bills { Bill }
 import ./charges { Departure, Outcome }
 import ./distances { has_leg, leg }
 import ./ledger { Change }
@@ -415,6 +416,23 @@ pub spec fn cost_to(program: Str, jobs: [Job]) -> Int {
 
 pub spec fn ship_cost(voyage: Voyage, log: [Entry]) -> Int {
   cost_behind(voyage, log) + cost_of(work_done(log))
+}
+
+// What the bill's total has to be.
+pub spec fn sum_of_parts(bill: Bill) -> Int {
+  bill.shared.units
+    + bill.requested.units
+    - bill.refund.units
+    + bill.work.units
+    + bill.adjustment.units
+    + bill.fees.units
+    + bill.transfer.units
+}
+
+// Whether what's due and the credit follow from the total and what was paid.
+pub spec fn is_balanced(bill: Bill) -> Bool {
+  bill.paid.units + bill.due.units - bill.credit.units == bill.total.units
+    and min(bill.due, bill.credit) == 0
 }
 
 // Whether 64 bits hold the voyage's miles, and the cents of the plan, the extra costs and the work.

@@ -1,7 +1,7 @@
 // What was agreed, and what happened.
 import json { Json }
 import ./distances { Distances, Miles }
-import ./money { Cost, Money, excess }
+import ./money { Cost, Money }
 import ./problems { Problem }
 import ./route { Route }
 
@@ -21,11 +21,11 @@ pub data Program {
   name: Text,
   share: Share,        // in proportion to the others' shares, whatever they add up to
   paid: Cost? = none,  // what it paid ahead, if that wasn't the agreed amount
-  cap: Cost? = none,   // the most that it can pay, if it's on a fixed grant
-}
 
-// What a bill of this much comes to beyond the program's cap, if it has one.
-internal fn Program.over_cap(self, total: Money) -> Money { excess(total, @cap else return 0) }
+  // If it's on a fixed grant, its bill is cut to this much, apart from its requests. Its work and
+  // fees are never cut, so a bill may stay over the cap.
+  cap: Cost? = none,
+}
 
 pub data Stop { place: Text, work: List<Job> = [] }
 pub data Job { program: Text, cost: Cost }
