@@ -122,24 +122,35 @@ fn cost_table(settlement: Settlement) -> Text {
 }
 
 fn bill_table(settlement: Settlement, has_caps: Bool) -> Text {
-  has_invoice = settlement.invoice is not none
-  var headings: List<Text> = ["Program", "Shared", "Requested", "Refund", "Work"]
-  if has_invoice { headings.extend(["Adjustment", "Fees"]) }
-  if has_caps { headings.push("Transfer") }
-  headings.extend(["Final bill", "Paid", "Due", "Credit"])
+  bills = settlement.bills
+  var rows: List<List<Text>> = [["Program"]]
+  for bill in bills { rows.push([bill.program]) }
 
-  var alignments = List.filled(headings.size, Align.right)
-  alignments[0] = :left
-  rows = settlement.bills.map(bill => bill_row(bill, has_invoice, has_caps))
-  format_table([headings] + rows, alignments)
+  add_column(edit rows, "Shared", bills.map(bill => bill.shared))
+  add_column(edit rows, "Requested", bills.map(bill => bill.requested))
+  add_column(edit rows, "Refund", bills.map(bill => -bill.refund))
+  add_column(edit rows, "Work", bills.map(bill => bill.work))
+  if settlement.invoice is not none {
+    add_column(edit rows, "Adjustment", bills.map(bill => bill.adjustment))
+    add_column(edit rows, "Fees", bills.map(bill => bill.fees))
+  }
+
+  if has_caps {
+    add_column(edit rows, "Transfer", bills.map(bill => bill.transfer))
+  }
+
+  add_column(edit rows, "Final bill", bills.map(bill => bill.total))
+  add_column(edit rows, "Paid", bills.map(bill => bill.paid))
+  add_column(edit rows, "Due", bills.map(bill => bill.due))
+  add_column(edit rows, "Credit", bills.map(bill => bill.credit))
+
+  format_table(rows, [Align.left] + List.filled(rows[0].size - 1, Align.right))
 }
 
-fn bill_row(bill: Bill, has_invoice: Bool, has_caps: Bool) -> List<Text> {
-  var amounts: List<Money> = [bill.shared, bill.requested, -bill.refund, bill.work]
-  if has_invoice { amounts.extend([bill.adjustment, bill.fees]) }
-  if has_caps { amounts.push(bill.transfer) }
-  amounts.extend([bill.total, bill.paid, bill.due, bill.credit])
-  [bill.program] + amounts.map(amount)
+// The first row has the headings, and each other row gets one of the amounts.
+fn add_column(edit rows: List<List<Text>>, heading: Str, amounts: [Money]) {
+  rows[0].push(heading)
+  for at, money in amounts { rows[at + 1].push(amount(money)) }
 }
 
 // These are a table of one column, so that a name is made safe to print as it is in the others.
