@@ -157,17 +157,14 @@ pub fn settle(trip: Voyage) -> Settlement fails Refusal {
     all_sailing = invoice_rules.all_sailing(trip)
     result.bills.sum(bill => bill.adjustment.units) == adjustment
       and every i, bill in result.bills {
-        sailing = invoice_rules.sailing_on(bill, trip)
-        if adjustment < all_sailing {
-          is_within_a_cent(bill.adjustment.units, adjustment, sailing, all_sailing)
-        } else {
-          is_within_a_cent(
-            bill.adjustment.units - sailing,
-            adjustment - all_sailing,
-            programs[i].share,
-            programs.sum(program => program.share),
-          )
-        }
+        invoice_rules.is_part_of_adjustment(
+          bill.adjustment.units,
+          adjustment,
+          invoice_rules.sailing_on(bill, trip),
+          all_sailing,
+          programs[i].share,
+          programs.sum(program => program.share),
+        )
       }
   }
 

@@ -105,12 +105,14 @@ pub fn costs_by_invoice(voyage: Voyage, lines: [Line], ledger: Ledger, sailing: 
 
   claim if succeeds {
     every i, program in programs {
-      if adjustment < cents(sailing) {
-        is_within_a_cent(result.adjustments[i].units, adjustment, sailing[i].units, cents(sailing))
-      } else {
-        part = result.adjustments[i].units - sailing[i].units
-        is_within_a_cent(part, adjustment - cents(sailing), program.share, all_shares)
-      }
+      invoice_rules.is_part_of_adjustment(
+        result.adjustments[i].units,
+        adjustment,
+        sailing[i].units,
+        cents(sailing),
+        program.share,
+        all_shares,
+      )
     }
   }
 
@@ -361,12 +363,14 @@ fn split_adjustment(billed: Money, covered: Money, sailing: [Money], shares: [In
 
   claim if succeeds {
     every i in 0..sailing.size {
-      if amount < cents(sailing) {
-        is_within_a_cent(result[i].units, amount, sailing[i].units, cents(sailing))
-      } else {
-        part = result[i].units - sailing[i].units
-        is_within_a_cent(part, amount - cents(sailing), shares[i], shares.sum())
-      }
+      invoice_rules.is_part_of_adjustment(
+        result[i].units,
+        amount,
+        sailing[i].units,
+        cents(sailing),
+        shares[i],
+        shares.sum(),
+      )
     }
   }
 

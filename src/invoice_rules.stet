@@ -2,6 +2,7 @@
 // the code that they judge, and their amounts are in cents.
 import ./bills { Bill }
 import ./invoice { LineOutcome, SettledInvoice, SettledLine }
+import ./money { is_within_a_cent }
 import ./rules {
   are_for_known, cost_behind, cost_of, cost_to, delays_for, is_known, knows_its_programs,
   reason_for, ship_cost, work_done,
@@ -168,6 +169,23 @@ pub spec fn sailing_on(bill: Bill, voyage: Voyage) -> Int {
     + bill.requested.units
     - bill.refund.units
     - delays_for(voyage, voyage.log, bill.program)
+}
+
+// Whether this is a program's part of an adjustment, to within a cent. An adjustment is divided by
+// the sailing, up to all of the sailing, and whatever is beyond that by the shares.
+pub spec fn is_part_of_adjustment(
+  part: Int,
+  whole: Int,
+  sailing: Int,
+  sailing_in_all: Int,
+  share: Int,
+  all_shares: Int,
+) -> Bool {
+  if whole < sailing_in_all {
+    is_within_a_cent(part, whole, sailing, sailing_in_all)
+  } else {
+    is_within_a_cent(part - sailing, whole - sailing_in_all, share, all_shares)
+  }
 }
 
 // Whether a program's part of an adjustment is at most its sailing and its share of the whole, to
