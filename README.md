@@ -73,6 +73,21 @@ An invoice line has a `kind`, an `item`, which is the operator's words for it, a
 | `work` | one program's work at one place, which is the start or in the log | `program`, `place` |
 | `fee` | anything else, such as port dues | `entry`, a log entry's number, if it's for one |
 
+A voyage is refused unless it's *sound*, which means all of this:
+
+- Its programs have different names, at least one has a share, and all work and requests are theirs.
+- Each call is at the next stop, each early call or skip is of a stop that's still ahead, and no stop
+  is left at the end.
+- The table has each leg that was sailed, and each leg of the route as it stood at any time, even one
+  that was never sailed. A missing distance is never guessed.
+- Any invoice has a ship line, isn't too low, and names only the voyage's programs, its start, and
+  the log's places and entries.
+
+A sound voyage may still be refused for its caps, or as too large. It's never too large if 64 bits
+hold its length in miles at every point in the log, any invoice's total, and the sum of the planned
+sailing, the planned and logged work and each entry's extra cost. For money, that's about 92
+quadrillion.
+
 ## How it's settled
 
 - Each departure from the plan is priced by how much it changed the whole voyage, as the route stood
@@ -174,114 +189,43 @@ fn main() {
 }
 ```
 
-## What's proved, and what's tested
+## What's proved, and what's only tested
 
-Callers and the command both use `settle`, and the claims are on it, in [resettle.stet](resettle.stet).
-Most of their terms are in src/rules.stet, src/invoice_rules.stet and src/cap_rules.stet.
+Stet's compiler proves the following of `settle`, for every voyage. The claims are in
+[resettle.stet](resettle.stet), under the same numbers. Wherever an amount is divided, each part is
+proved to be less than a cent from its exact share.
 
-**Proved of every settlement:**
+1. **Bills.** Each program gets one bill, and the bills add up to the ship's cost, to the cent. A bill
+   is the sum of its parts, and what's due or the credit makes up the difference from what was paid.
+   It's never less than the program's work, fees and requested delays.
+2. **The plan.** An agreed amount is the program's share of the planned sailing, plus its planned
+   work. The agreed amounts fund the plan to the cent.
+3. **Departures.** A program is charged just what its own diversions, skips and delays added. Each
+   departure is listed once, and the list adds up to the charges, weather losses and savings. If the
+   only departure is one diversion, it comes to just what the ship went over or under its plan.
+4. **Weather, savings and refunds.** These are shared or refunded as described above, and nobody gets
+   back more than it was charged. With no departures, each shared part is exactly what was agreed.
+5. **Work.** Without an invoice, the ship's cost is the log's, and a program pays for just its logged
+   work. No stop is both made and skipped. Nobody pays a work line at a place where the ship never was.
+6. **The invoice.** Each line is listed with its outcome, and the ship's cost is the undisputed lines.
+   The work, fees and adjustments are as described above. Ship lines alone that come to the log's
+   cost leave the work as it was logged, and add no adjustment or fee.
+7. **Caps.** The cuts and transfers are as described above, and no cut pays for requests, work or
+   fees. The transfers add up to zero, and none adds to a bill that has a cap. Nothing moves unless a
+   bill is over its cap, and `over_cap` is exact.
+8. **Refusals.** A voyage that isn't sound is refused. A sound one can only be refused if it's
+   beyond the size given above, or if every program that has a share has a cap. A refusal that names
+   an entry or a line names the first wrong one, unless it's for size. `settle` never panics.
 
-- The final bills add up to the ship's cost, to the cent. A bill is the program's part of the shared
-  costs, plus its requests, work, adjustment, fees and transfer, less its refund.
-- Without an invoice, the ship's cost is the log's miles at the agreed price, plus its delays and
-  work, and there's no adjustment or fee.
-- The requests on a program's bill are exactly what each of its own diversions, skips and delays
-  added, with nothing for one that added nothing or saved. A diversion counts as a whole, and each
-  entry is measured against the route as it then stood. Another program's request can still move its
-  bill, by ending its diversion, by changing what a later departure adds or saves, or through a
-  refund, an adjustment or a transfer.
-- If the ship kept to its plan but for one unbroken run of detours and early calls for one reason,
-  the requests and weather losses come to just what the sailing went over its plan. The savings are
-  just what it came in under.
-- Each agreed stop was made or skipped, and never both. Without an invoice, a program pays for just
-  the work that was logged for it where the ship stopped. So it pays for none at a skipped stop, and
-  can only pay for work at that place if the log has a detour there, or the route has another stop
-  there.
-- The list of departures has each of the log's departures once, in order, with its entry, miles,
-  amount and who bears it. The items charged to a program add up to the requests on its bill, and
-  the rest add up to the weather losses and the savings.
-- The shared costs are the planned sailing, plus weather losses, less savings, and never below zero.
-  Each program's part is less than a cent from its exact share. If there are no departures, it's
-  exactly the part that was agreed.
-- The agreed amounts add up to the planned sailing and the planned work, to the cent.
-- There's a refund only when there are no shared costs left. It's divided in proportion to the
-  charges for diversions and skips, to within a cent, and nobody gets back more than it was charged.
-- A bill is never less than the program's work, fees and requested delays, so none is negative.
-- What a program paid, plus what's due, less its credit, is its bill. It never both owes and has credit.
+The proofs start from a `Voyage` and end at a `Settlement` or a `Refusal`. They assume the claims of
+Stet's standard library, and that memory and time don't run out. These things are only tested:
 
-**Proved of every settlement that has an invoice:**
+- Who gets a spare cent is tested. So is the rule that no spare cent moves if you add an invoice that
+  matches the log, or caps that no bill is over.
+- That caps only get a voyage refused when something has to be cut is proved of `apply_caps`, the
+  step that applies them, but only tested of the whole.
+- Which problem a refusal names is tested, as are its words and that it names an entry or a line.
+- Reading and writing JSON, the printed report and the command's exit codes are tested.
 
-- The ship's cost is the sum of the lines that aren't disputed. Each line is listed once, in order,
-  with its number, its amount and the outcome that the rules above give it. The total, the disputed
-  sum and the log's cost are exact.
-- A program's work is exactly its undisputed work lines, and its logged work that no line replaced.
-- Nobody pays a work line at a skipped station that the ship never visited. Only work lines are
-  disputed, so such work is still paid for if the operator puts it in a ship line or a fee.
-- A program's fees are those for the entries that it requested, and its share of the fees that
-  nobody requested, to within a cent.
-- The adjustments add up to what the ship lines come to beyond what they cover. Each is less than a
-  cent from its exact part. That's by sailing, up to all of the sailing, and by the agreed shares for
-  whatever is beyond it.
-- So a program's adjustment is at most its own sailing and its agreed share of the whole adjustment,
-  to within a cent.
-- Ship lines alone that come to the log's cost give nobody an adjustment or a fee, and leave each
-  program's work as it was logged.
-
-**Proved of caps:**
-
-- With a program's requests set aside, less its refund, the rest of its bill is cut to exactly its
-  cap if it's over that, and nothing else is cut. But it's cut no lower than the program's work and
-  fees, which include its part of the shared fees.
-- A bill that's cut still covers all of the program's work, fees and requests, less its refund.
-- Each bill's `over_cap` is exactly how far its final bill is over its cap, and otherwise 0.00.
-- The transfers add up to zero. A program with a cap is never given a part of the cuts, and each other
-  program's part is less than a cent from its exact share among those that have no cap.
-- If no bill is over its cap before the cuts, every transfer is 0.00.
-- A voyage is refused if something has to be cut and nobody can take it. It's never refused for its
-  caps if a program without a cap has a share.
-- If every program with a share has a cap, and nothing has to be cut, the caps don't get the voyage
-  refused. This is proved only of the step that applies them, `apply_caps` in src/caps.stet, and is
-  tested of the whole.
-
-**Proved of which voyages are settled.** A voyage is *sound* if:
-
-- its programs have different names, and at least one has a share
-- all of its work and requests are from those programs
-- each call is at the next stop, each early call or skip is of a stop that's still ahead, and no stop
-  is left at the end
-- the table has each leg that was sailed, and each leg of the route as it stood at any time
-- any invoice has a ship line, isn't too low, and names only those programs, the start, and the log's
-  places and entries
-
-These are proved:
-
-- A voyage that isn't sound is refused before its caps are looked at. So a missing distance never
-  counts as 0 miles.
-- A sound voyage is settled, unless it's refused for its caps or as too large.
-- It's never too large if each of these fits in 64 bits, which for money is about 92 quadrillion:
-  - its length in miles, at every point in the log
-  - the sum of the planned sailing, the planned work, the logged work and each entry's extra cost
-  - any invoice's total
-- If a refusal names a log entry, that's the first wrong entry, unless the refusal is for size. If it
-  names an invoice line, that's the first wrong line, and the rest of the voyage is sound.
-- `settle` never panics.
-
-**Where the proofs stop.** They start from a `Voyage` and end at a `Settlement` or a `Refusal`. They
-assume the claims of Stet's standard library, and that memory and time don't run out. Negative miles,
-shares and money, other than a ship line's, are refused at run time, as the JSON is read. A caller in
-Stet that builds a `Voyage` with one is stopped by a panic before it reaches `settle`.
-
-**Only tested:**
-
-- Who gets a spare cent. So it's only tested that no spare cent moves when you add an invoice that
-  matches the log, and that the bills before the cuts have the same spare cents as with no caps.
-- Which problem a refusal names, its words, and that it names an entry or a line when there is one.
-  That includes its being one line, and the same however the JSON spells a name, but for a position
-  in the input.
-- Reading and writing JSON, the printed report, including its lines for bills that are over their
-  caps, and the command's exit codes.
-
-Generated voyages, invoices and caps are compared with a slow model, and their reports are read back
-and added up. A script settles a voyage of 30,000 stations, an invoice of 50,001 lines with and
-without caps, and a diversion of 60,000 entries. It also has the invoiced voyage refused, with an
-escape in each program's name.
+The tests also compare generated voyages with a slow model, and add up their printed reports. A script
+settles a voyage of 30,000 stations, an invoice of 50,001 lines and a diversion of 60,000 entries.

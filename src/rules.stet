@@ -435,6 +435,13 @@ pub spec fn is_balanced(bill: Bill) -> Bool {
     and min(bill.due, bill.credit) == 0
 }
 
+// Whether the bill has just the program's logged work, and no adjustment or fee.
+pub spec fn is_as_logged(bill: Bill, log: [Entry]) -> Bool {
+  bill.work.units == cost_to(bill.program, work_done(log))
+    and bill.adjustment == 0
+    and bill.fees == 0
+}
+
 // Whether 64 bits hold the voyage's miles, and the cents of the plan, the extra costs and the work.
 pub spec fn fits(voyage: Voyage, log: [Entry]) -> Bool {
   plan = cost_ahead(voyage, []) + cost_of(work_planned(voyage.stops))
