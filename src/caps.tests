@@ -1,49 +1,17 @@
 import ./problems { Refusal }
-import ./samples { call, delay, detour, fee, home, job, ship, skip, work }
-import ./voyage { Stop, Voyage }
+import ./samples {
+  call, capped, delay, detour, fee, job, refusal_of, ship, skip, stormy, totals, transfers,
+  with_detour, work,
+}
+import ./voyage { Voyage }
 import ../resettle { Settlement, settle }
-
-// With no caps, the bills are 1,000.00, 400.00 and 400.00, and 200.00 of tide's is work. The agreed
-// amounts are 700.00, 250.00 and 250.00.
-pub fn capped(tide: Cost? = none, wave: Cost? = none, surf: Cost? = none) -> Voyage {
-  Voyage {
-    cost_per_mile: 10,
-    programs: [
-      Program { name: "tide", share: 2, cap: tide },
-      Program { name: "wave", share: 1, cap: wave },
-      Program { name: "surf", share: 1, cap: surf },
-    ],
-    start: "Port",
-    stops: [Stop { place: "A", work: job("tide", 200) }, Stop { place: "Port" }],
-    distances: Map.of_pairs([
-      ("Port", Map.of_pairs([("A", 50), ("X", 100), ("Y", 1)])),
-      ("A", Map.of_pairs([("X", 100), ("Y", 50)])),
-    ]),
-    log: [call("A", job("tide", 200)), delay(:weather, 0, 600), home],
-  }
-}
-
-// Adds a detour of 1,500.00 for tide, after the call at A.
-pub fn with_detour(take voyage: Voyage) -> Voyage {
-  voyage.log.insert(1, detour("X", :request("tide")))
-  voyage
-}
-
-fn totals(settled: Settlement) -> List<Money> { settled.bills.map(bill => bill.total) }
-
-fn transfers(settled: Settlement) -> List<Money> { settled.bills.map(bill => bill.transfer) }
 
 fn over_caps(settled: Settlement) -> List<Money> { settled.bills.map(bill => bill.over_cap) }
 
 const nobody_takes_cuts: Refusal = Refusal { problem: :nobody_takes_cuts }
 
-fn refusal_of(voyage: Voyage) -> Refusal? {
-  _ = settle(voyage) catch refusal { return refusal }
-  none
-}
-
 test "with no caps, nothing is transferred" {
-  settled = settle(capped())
+  settled = settle(stormy())
   expect totals(settled) == [1000, 400, 400]
   expect transfers(settled) == [0, 0, 0]
   expect settled.bills.map(bill => bill.paid) == [700, 250, 250]
@@ -60,7 +28,7 @@ test "a bill is cut to its cap, and the others make up the difference" {
 
 test "a cap that no bill is over changes nothing" {
   voyage = each(capped(tide: 1000), capped(tide: 5000), capped(1000, 400, 400))
-  expect settle(voyage) == settle(capped())
+  expect settle(voyage) == settle(stormy())
 }
 
 test "a tied spare cent of the cuts goes to the program that's listed first" {

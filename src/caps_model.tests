@@ -1,8 +1,9 @@
 // Compares the library with a slow model of the caps, which starts from the same voyage with none.
 import ./invoice_model { Item, with_invoice }
 import ./model { Model, Plan, Step, apportion, model_of }
-import ./money { Cost, Money }
+import ./money { Money }
 import ./problems { Refusal }
+import ./samples { refusal_of }
 import ./voyage { Voyage }
 import ../resettle { Bill, Settlement, settle }
 
@@ -65,7 +66,7 @@ test "any caps are applied, or refused, as the model has it" (trip: Trip, grants
 
   cuts = before.cost.units - owed.sum()
   if cuts > 0 and shares.sum() == 0 {
-    expect settle(voyage) fails Refusal { problem: :nobody_takes_cuts, entry: none, line: none }
+    expect refusal_of(voyage) == Refusal { problem: :nobody_takes_cuts }
     return
   }
 

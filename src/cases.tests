@@ -1,15 +1,9 @@
 // Voyages in which several rules meet. Figures are for tide, wave and surf, in that order.
-import ./caps { capped }
-import ./money { Money }
-import ./samples { call, delay, detour, home, job, ship, skip, work }
-import ./voyage { Entry, Stop, Voyage }
-import ../resettle { Settlement, settle }
-
-fn totals(settled: Settlement) -> List<Money> { settled.bills.map(bill => bill.total) }
-
-fn adjustments(settled: Settlement) -> List<Money> { settled.bills.map(bill => bill.adjustment) }
-
-fn transfers(settled: Settlement) -> List<Money> { settled.bills.map(bill => bill.transfer) }
+import ./samples {
+  adjustments, call, capped, delay, detour, home, job, ship, skip, stormy, totals, transfers, work,
+}
+import ./voyage { Stop, Voyage }
+import ../resettle { settle }
 
 test "a bill can have both a refund and a cut" {
   log = [detour("X", :request("tide")), skip("A")]
@@ -31,13 +25,13 @@ test "a cap covers a charter that wasn't sailed" {
 
 test "a requested wait draws none of a charter that wasn't sailed" {
   log = [skip("A"), delay(:request("wave"), 0, 600), home]
-  settled = settle(Voyage { ..capped(), log, invoice: [ship(1600)] })
+  settled = settle(Voyage { ..stormy(), log, invoice: [ship(1600)] })
   expect adjustments(settled) == [500, 250, 250]
   expect totals(settled) == [500, 850, 250]
 }
 
 test "a tied cent of a negative adjustment goes to the program that's listed first" {
-  settled = settle(Voyage { ..capped(), invoice: [ship(1799.98)] })
+  settled = settle(Voyage { ..stormy(), invoice: [ship(1799.98)] })
   expect adjustments(settled) == [-0.01, -0.01, 0]
   expect totals(settled) == [999.99, 399.99, 400]
 }
@@ -53,7 +47,7 @@ test "a cut is set against what was really paid" {
 
 test "logged work of 0.00 lets a work line stand" {
   log = [skip("A"), detour("A", :request("wave"), job("tide", 0)), home]
-  var voyage = Voyage { ..capped(), log, invoice: [ship(1000), work("tide", "A", 200)] }
+  var voyage = Voyage { ..stormy(), log, invoice: [ship(1000), work("tide", "A", 200)] }
   expect totals(settle(voyage)) == [200, 1000, 0]
 
   voyage.log[1] = detour("A", :request("wave"))
@@ -63,7 +57,7 @@ test "logged work of 0.00 lets a work line stand" {
 }
 
 test "a skip takes only the first of two stops at one place" {
-  var voyage = Voyage { ..capped(), log: [skip("A"), call("X"), call("A"), home] }
+  var voyage = Voyage { ..stormy(), log: [skip("A"), call("X"), call("A"), home] }
   voyage.stops.insert(1, Stop { place: "X" })
   voyage.stops.insert(2, Stop { place: "A" })
   settled = settle(voyage)
@@ -73,7 +67,7 @@ test "a skip takes only the first of two stops at one place" {
 }
 
 test "the way home can be longer than the way out" {
-  var voyage = capped()
+  var voyage = stormy()
   voyage.distances["A"]["Port"] = 70
   voyage.log.insert(1, detour("X", :request("tide")))
   settled = settle(voyage)

@@ -1,4 +1,4 @@
-import ./samples { call, delay, detour, early_call, even_split, home, skip }
+import ./samples { call, delay, detour, early_call, even_split, home, refusal_of, skip, totals }
 import ./voyage { Reason }
 import ../resettle { Settlement, settle }
 
@@ -14,8 +14,6 @@ fn lines(settled: Settlement) -> List<(Money, Outcome)> {
 }
 
 fn requests(settled: Settlement) -> List<Money> { settled.bills.map(bill => bill.requested) }
-
-fn totals(settled: Settlement) -> List<Money> { settled.bills.map(bill => bill.total) }
 
 test "sailing the loop backwards costs nobody anything" {
   (reason, outcome) = each((for_wave, to_wave), (Reason.weather, Outcome.weather_loss))
@@ -114,7 +112,7 @@ test "a diversion is too large only if its sum is" {
 
   voyage.log[2] = skip("A")
   voyage.log[3] = call("B")
-  expect settle(voyage) fails Refusal { problem: :too_large, entry: 1, line: none }
+  expect refusal_of(voyage) == Refusal { problem: :too_large, entry: 1 }
 }
 
 test "a refund pays for no part of a requested delay" {

@@ -1,30 +1,10 @@
-import ./caps { capped }
 import ./problems { Refusal }
-import ./samples { call, delay, detour, even_split, fee, home, job, ship, skip, work }
+import ./samples {
+  adjustments, call, delay, detour, even_split, fee, home, invoiced, job, refusal_of, ship, skip,
+  stormy, totals, usual_log, work,
+}
 import ./voyage { Entry }
 import ../resettle { Settlement, settle }
-
-const usual_log: List<Entry> = [
-  call("A", job("tide", 200)),
-  detour("X", :request("wave"), job("wave", 100)),
-  call("B", job("wave", 300)),
-  skip("C"),
-  home,
-]
-
-// By the usual log alone, the ship's cost is 2,300.00. Tide's bill is 800.00, of which 600.00 is
-// sailing, and wave's is 1,500.00, of which 1,100.00 is sailing.
-pub fn invoiced(take invoice: List<Line>?, take log: List<Entry> = usual_log) -> Voyage {
-  var voyage = even_split(["A", "B", "C", "Port"], log)
-  voyage.stops[0].work = job("tide", 200)
-  voyage.stops[1].work = job("wave", 300)
-  voyage.stops[2].work = job("tide", 400)
-  Voyage { ..voyage, invoice }
-}
-
-fn totals(settled: Settlement) -> List<Money> { settled.bills.map(bill => bill.total) }
-
-fn adjustments(settled: Settlement) -> List<Money> { settled.bills.map(bill => bill.adjustment) }
 
 fn work_billed(settled: Settlement) -> List<Money> { settled.bills.map(bill => bill.work) }
 
@@ -72,11 +52,7 @@ test "a negative adjustment can take off all of the sailing, but no work or requ
   expect adjustments(lowest) == [-600, -1100]
   expect totals(lowest) == [1200, 400]
 
-  expect settle(invoiced([ship(1599.99)], log)) fails Refusal {
-    problem: :invoice_too_low,
-    entry: none,
-    line: none,
-  }
+  expect refusal_of(invoiced([ship(1599.99)], log)) == Refusal { problem: :invoice_too_low }
 }
 
 test "if nobody has any sailing, an adjustment goes by the agreed shares" {
@@ -84,18 +60,15 @@ test "if nobody has any sailing, an adjustment goes by the agreed shares" {
   expect adjustments(settled) == [50.01, 50]
   expect totals(settled) == [250.01, 450]
 
-  expect settle(Voyage { ..invoiced([ship(599.99)]), cost_per_mile: 0 }) fails Refusal {
-    problem: :invoice_too_low,
-    entry: none,
-    line: none,
-  }
+  expect refusal_of(Voyage { ..invoiced([ship(599.99)]), cost_per_mile: 0 })
+    == Refusal { problem: :invoice_too_low }
 }
 
 // Weather calls off a voyage of tide, wave and surf, whose shares are 2, 1 and 1. The only sailing
 // is wave's detour of 20.00.
 fn called_off(charter: Money) -> Voyage {
   log = [skip("A"), detour("Y", :request("wave")), home]
-  Voyage { ..capped(), log, invoice: [ship(charter)] }
+  Voyage { ..stormy(), log, invoice: [ship(charter)] }
 }
 
 test "what an adjustment comes to beyond all of the sailing goes by the agreed shares" {
@@ -178,17 +151,13 @@ test "a work line needs a known program, and a place that's the start or in the 
     (work("tide", "Y", 1), Problem.unknown_place("Y")),
     (work("surf", "Y", 1), Problem.unknown_program("surf")),
   )
-  expect settle(invoiced([ship(2300), line])) fails Refusal { problem, entry: none, line: 2 }
+  expect refusal_of(invoiced([ship(2300), line])) == Refusal { problem, line: 2 }
 }
 
 test "the first wrong line is refused before anything else about the invoice" {
   first = each(fee(most), ship(most), ship(0))
   lines = [first, first, work("tide", "Y", 1), fee(1, 6)]
-  expect settle(invoiced(lines)) fails Refusal {
-    problem: :unknown_place("Y"),
-    entry: none,
-    line: 3,
-  }
+  expect refusal_of(invoiced(lines)) == Refusal { problem: :unknown_place("Y"), line: 3 }
 }
 
 const with_fees: List<Line> = [ship(2300), fee(50.01), fee(80, 2), fee(30.01, 4), fee(0.01, 5)]
@@ -211,45 +180,26 @@ test "a fee for a requested entry is charged even if the entry was a saving" {
 
 test "a fee's entry has to be in the log" {
   number = each(0, 6, -1, Int.min_value(), Int.max_value())
-  expect settle(invoiced([ship(2300), fee(1, number)])) fails Refusal {
-    problem: :unknown_entry(number),
-    entry: none,
-    line: 2,
-  }
+  expect refusal_of(invoiced([ship(2300), fee(1, number)]))
+    == Refusal { problem: :unknown_entry(number), line: 2 }
 }
 
 test "fees can't make up for ship lines that are too low" {
-  expect settle(invoiced([ship(599.99), fee(5000)])) fails Refusal {
-    problem: :invoice_too_low,
-    entry: none,
-    line: none,
-  }
+  expect refusal_of(invoiced([ship(599.99), fee(5000)])) == Refusal { problem: :invoice_too_low }
 }
 
 test "an invoice needs a ship line" {
-  expect settle(invoiced(each([], [fee(2300)]))) fails Refusal {
-    problem: :no_ship_line,
-    entry: none,
-    line: none,
-  }
+  expect refusal_of(invoiced(each([], [fee(2300)]))) == Refusal { problem: :no_ship_line }
 }
 
 test "the log is refused before its invoice" {
-  expect settle(invoiced([], usual_log[..4])) fails Refusal {
-    problem: :unfinished("Port"),
-    entry: none,
-    line: none,
-  }
+  expect refusal_of(invoiced([], usual_log[..4])) == Refusal { problem: :unfinished("Port") }
 }
 
 test "the largest invoice that fits is settled, and a cent more is refused" {
   expect totals(settle(invoiced([ship(most)]))).sum() == most
   cent = each(ship(0.01), fee(0.01), fee(0.01, 2), work("tide", "A", 0.01), work("tide", "C", 0.01))
-  expect settle(invoiced([ship(most), cent])) fails Refusal {
-    problem: :too_large,
-    entry: none,
-    line: none,
-  }
+  expect refusal_of(invoiced([ship(most), cent])) == Refusal { problem: :too_large }
 }
 
 test "only an invoice's whole total has to fit" {
@@ -259,15 +209,7 @@ test "only an invoice's whole total has to fit" {
 
 test "the lowest invoice that fits is too low, and a cent less is too large" {
   lowest = ship(Money.units(Int.min_value()))
-  expect settle(invoiced([lowest])) fails Refusal {
-    problem: :invoice_too_low,
-    entry: none,
-    line: none,
-  }
+  expect refusal_of(invoiced([lowest])) == Refusal { problem: :invoice_too_low }
 
-  expect settle(invoiced([lowest, ship(-0.01)])) fails Refusal {
-    problem: :too_large,
-    entry: none,
-    line: none,
-  }
+  expect refusal_of(invoiced([lowest, ship(-0.01)])) == Refusal { problem: :too_large }
 }

@@ -3,7 +3,7 @@ import ./invoice { LineOutcome, SettledInvoice, SettledLine }
 import ./model { Member, Model, Place, Plan, Step, apportion, model_of }
 import ./money { Money }
 import ./problems { Refusal }
-import ./samples { fee, ship, work }
+import ./samples { fee, refusal_of, ship, work }
 import ./voyage { Line, Voyage }
 import ../resettle { Bill, Settlement, settle }
 
@@ -100,7 +100,7 @@ test "any invoice is settled, or refused as too low, as the model has it" (
   tally = tally_of(model, items, adjustment)
   voyage = Voyage { ..model.voyage(), invoice: tally.lines }
   if -adjustment > sailing.sum() {
-    expect settle(voyage) fails Refusal { problem: :invoice_too_low, entry: none, line: none }
+    expect refusal_of(voyage) == Refusal { problem: :invoice_too_low }
     return
   }
 

@@ -1,9 +1,7 @@
 // These tests run the real main on a simulated machine.
 import server/scenarios { CommandResult, run_command, start_command }
-import ./caps { capped }
-import ./invoice { invoiced }
 import ./problems { Refusal }
-import ./samples { call, detour, even_split, job }
+import ./samples { call, capped, detour, even_split, invoiced, job, stormy }
 import ../resettle { Settlement, Voyage }
 
 const spring: Str = embed "../examples/spring.json"
@@ -183,7 +181,7 @@ test "a cap of null is the same as none" with scenarios {
   option = each("", "--json")
   with_tool(() => {
     printed = run_command(option, input: with_cap.replace(`"cap": 700`, `"cap": null`))
-    expect printed == run_command(option, input: json.encode(capped()))
+    expect printed == run_command(option, input: json.encode(stormy()))
     expect printed.exit_code == 0 and not printed.stdout.contains("Transfer")
   })
 }

@@ -3,7 +3,7 @@
 import ./charges { Departure, Outcome }
 import ./money { Money }
 import ./problems { Problem, Refusal }
-import ./samples { call, delay, detour, early_call, job, skip }
+import ./samples { call, delay, detour, early_call, job, refusal_of, skip }
 import ./voyage { Entry, Job, Program, Reason, Stop, Voyage }
 import ../resettle { Settlement, settle }
 
@@ -276,14 +276,11 @@ test "a log that goes wrong or ends early is refused, with where and why" (
   voyage = model.voyage()
 
   for (entry, problem) in model.wrong_entries() {
-    expect settle(Voyage { ..voyage, log: voyage.log + [entry] }) fails Refusal {
-      problem,
-      entry: voyage.log.size + 1,
-      line: none,
-    }
+    expect refusal_of(Voyage { ..voyage, log: voyage.log + [entry] })
+      == Refusal { problem, entry: voyage.log.size + 1 }
   }
 
   if model.ahead.first() is some(next) {
-    expect settle(voyage) fails Refusal { problem: :unfinished(next.name), entry: none, line: none }
+    expect refusal_of(voyage) == Refusal { problem: :unfinished(next.name) }
   }
 }

@@ -1,10 +1,9 @@
 // Reads the figures back from the printed report, as someone who checks a bill would.
-import ./caps { capped, with_detour }
 import ./caps_model { Grant, Trip }
 import ./invoice_model { Item, with_invoice }
 import ./model { Plan, Step, model_of }
 import ./problems { Refusal }
-import ./samples { circuit_with, delay, even_split, fee, ship }
+import ./samples { capped, circuit_with, delay, even_split, fee, ship, stormy, with_detour }
 import ./voyage { ShipLine }
 import ../resettle { settle }
 
@@ -178,7 +177,7 @@ test "each bill that's over its cap has one line, whatever its program's name" {
 }
 
 test "any cap adds a column of transfers, even if nothing is cut" {
-  without_caps = printed_bills(capped())
+  without_caps = printed_bills(stormy())
   expect not without_caps[0].has("Transfer")
 
   var rows = printed_bills(each(capped(tide: 1000), capped(tide: 5000), capped(surf: 400)))

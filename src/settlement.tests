@@ -1,6 +1,7 @@
 import ./problems { Refusal }
 import ./samples {
-  at_a, at_b, at_c, call, circuit_with, delay, detour, early_call, home, job, skip,
+  at_a, at_b, at_c, call, circuit_with, delay, detour, early_call, home, job, refusal_of, skip,
+  totals,
 }
 import ./voyage { Reason }
 import ../resettle { settle }
@@ -39,48 +40,31 @@ test "no cent is lost to rounding" {
 test "programs need their own names, and someone needs a share" {
   var voyage = as_planned()
   voyage.programs[2].name = "tide"
-  expect settle(voyage) fails Refusal {
-    problem: :repeated_program("tide"),
-    entry: none,
-    line: none,
-  }
+  expect refusal_of(voyage) == Refusal { problem: :repeated_program("tide") }
 
   for edit program in voyage.programs { program.share = 0 }
-  expect settle(voyage) fails Refusal { problem: :no_shares, entry: none, line: none }
-  expect settle(Voyage { ..voyage, programs: [] }) fails Refusal {
-    problem: :no_shares,
-    entry: none,
-    line: none,
-  }
+  expect refusal_of(voyage) == Refusal { problem: :no_shares }
+  expect refusal_of(Voyage { ..voyage, programs: [] }) == Refusal { problem: :no_shares }
 }
 
 test "work has to be for a known program" {
   var voyage = circuit_with([at_a, call("B", job("kelp", 1))])
-  expect settle(voyage) fails Refusal { problem: :unknown_program("kelp"), entry: 2, line: none }
+  expect refusal_of(voyage) == Refusal { problem: :unknown_program("kelp"), entry: 2 }
   voyage.stops[0].work = job("ice", 1)
-  expect settle(voyage) fails Refusal { problem: :unknown_program("ice"), entry: none, line: none }
+  expect refusal_of(voyage) == Refusal { problem: :unknown_program("ice") }
 }
 
 test "the log has to account for every stop" {
-  expect settle(circuit_with([at_a, at_c])) fails Refusal {
-    problem: :not_next("C", "B"),
-    entry: 2,
-    line: none,
-  }
+  expect refusal_of(circuit_with([at_a, at_c]))
+    == Refusal { problem: :not_next("C", "B"), entry: 2 }
 
-  expect settle(circuit_with([at_a, at_b, at_c])) fails Refusal {
-    problem: :unfinished("Port"),
-    entry: none,
-    line: none,
-  }
+  expect refusal_of(circuit_with([at_a, at_b, at_c])) == Refusal { problem: :unfinished("Port") }
 }
 
 test "a cost that's too large to add up is refused" {
   voyage = Voyage { ..as_planned(), cost_per_mile: Money.units(Int.max_value() / 100) }
-  expect settle(voyage) fails Refusal { problem: :too_large, entry: none, line: none }
+  expect refusal_of(voyage) == Refusal { problem: :too_large }
 }
-
-fn totals(settled: Settlement) -> List<Money> { settled.bills.map(bill => bill.total) }
 
 test "a requested detour is charged to whoever asked, and to nobody else" {
   rescue = detour("X", :request("wind"), job("wind", 50) + job("wave", 7))
@@ -128,11 +112,8 @@ test "a skipped station's work isn't billed, and its miles are a shared saving" 
 }
 
 test "the ship can't call at a skipped station, but it can make a detour back there" {
-  expect settle(circuit_with([at_a, skip("B"), at_b])) fails Refusal {
-    problem: :not_ahead("B"),
-    entry: 3,
-    line: none,
-  }
+  expect refusal_of(circuit_with([at_a, skip("B"), at_b]))
+    == Refusal { problem: :not_ahead("B"), entry: 3 }
 
   back = detour("B", :request("wave"), job("wave", 200))
   wave = settle(circuit_with([at_a, skip("B"), at_c, back, home])).bills[1]
@@ -144,11 +125,8 @@ test "only a stop that's still ahead can be made early or skipped" {
   place = each("A", "B", "X")
   reason: Reason = each(:weather, :request("wave"))
   entry = each(early_call(place, reason, job("wave", 200)), skip(place, reason))
-  expect settle(circuit_with([at_a, skip("B"), entry, at_c, home])) fails Refusal {
-    problem: :not_ahead(place),
-    entry: 3,
-    line: none,
-  }
+  expect refusal_of(circuit_with([at_a, skip("B"), entry, at_c, home]))
+    == Refusal { problem: :not_ahead(place), entry: 3 }
 }
 
 test "an early call is charged for what the new order adds" {
@@ -194,32 +172,26 @@ test "savings beyond the shared costs go back to those who paid for detours" {
 
 test "a request has to come from a known program, even if it saves money" {
   entry = each(detour("X", :request("kelp")), skip("B", :request("kelp")))
-  expect settle(circuit_with([entry])) fails Refusal {
-    problem: :unknown_program("kelp"),
-    entry: 1,
-    line: none,
-  }
+  expect refusal_of(circuit_with([entry]))
+    == Refusal { problem: :unknown_program("kelp"), entry: 1 }
 }
 
 test "the table needs each leg of the route as it stood, even one that was never sailed" {
   var voyage = circuit_with([at_a, skip("B"), skip("C"), home])
   _ = voyage.distances["A"].swap_remove("C")
-  expect settle(voyage) fails Refusal { problem: :no_distance("A", "C"), entry: 2, line: none }
+  expect refusal_of(voyage) == Refusal { problem: :no_distance("A", "C"), entry: 2 }
 
   // In this order, the route never goes from A to C.
   voyage.log.swap(1, 2)
   expect settle(voyage).cost == 700
 
   _ = voyage.distances["B"].swap_remove("C")
-  expect settle(voyage) fails Refusal { problem: :no_distance("B", "C"), entry: none, line: none }
+  expect refusal_of(voyage) == Refusal { problem: :no_distance("B", "C") }
 }
 
 test "a detour needs its distances" {
-  expect settle(circuit_with([at_a, detour("Y", :weather)])) fails Refusal {
-    problem: :no_distance("A", "Y"),
-    entry: 2,
-    line: none,
-  }
+  expect refusal_of(circuit_with([at_a, detour("Y", :weather)]))
+    == Refusal { problem: :no_distance("A", "Y"), entry: 2 }
 }
 
 // A voyage that stays in port, so its only cost is the work done there.
@@ -235,5 +207,5 @@ test "the largest cost that fits is settled, and a cent more is refused" {
   var voyage = with_work_costing(Int.max_value())
   expect totals(settle(voyage)) == [0, Money.units(Int.max_value()), 0]
   voyage.log.push(delay(:weather, 0, 0.01))
-  expect settle(voyage) fails Refusal { problem: :too_large, entry: 2, line: none }
+  expect refusal_of(voyage) == Refusal { problem: :too_large, entry: 2 }
 }
