@@ -1,9 +1,9 @@
 // Compares the library with a slow model of the caps, which starts from the same voyage with none.
-import ./invoice_model { Item, with_invoice }
-import ./model { Model, Plan, Step, apportion, model_of }
+import ./model { apportion }
 import ./money { Money }
 import ./problems { Refusal }
 import ./samples { refusal_of }
+import ./trips { Trip }
 import ./voyage { Voyage }
 import ../resettle { Bill, Settlement, settle }
 
@@ -15,15 +15,6 @@ pub type Grant =
   | near_own_costs(cents: i8)
   | part_of_bill(u8)
 
-pub data Trip { plan: Plan, steps: List<Step>, turns_back: Bool, invoice: (List<Item>, i16)? }
-
-pub fn Trip.model(self) -> Model { model_of(@plan, @steps, @turns_back) }
-
-pub fn Trip.without_caps(self) -> Voyage {
-  (items, adjustment) = @invoice else return @model().voyage()
-  with_invoice(@model(), items, adjustment)
-}
-
 // What a cap applies to, in cents.
 fn rest_of(bill: Bill) -> Int {
   (bill.shared + bill.work + bill.fees + bill.adjustment).units
@@ -31,8 +22,8 @@ fn rest_of(bill: Bill) -> Int {
 
 fn own_costs(bill: Bill) -> Int { (bill.work + bill.fees).units }
 
-pub fn Trip.with_caps(self, grants: [Grant; 3]) -> Voyage {
-  var voyage = @without_caps()
+pub fn with_caps(trip: Trip, grants: [Grant; 3]) -> Voyage {
+  var voyage = trip.voyage()
   bills = settle(voyage).bills
   for at, grant in grants {
     cents = match grant {
@@ -50,8 +41,8 @@ pub fn Trip.with_caps(self, grants: [Grant; 3]) -> Voyage {
 }
 
 test "any caps are applied, or refused, as the model has it" (trip: Trip, grants: [Grant; 3]) {
-  before = settle(trip.without_caps())
-  voyage = trip.with_caps(grants)
+  before = settle(trip.voyage())
+  voyage = with_caps(trip, grants)
   var owed = before.bills.map(bill => bill.total.units), shares = [0, 0, 0]
   for at, program in voyage.programs {
     if program.cap is some(cap) {
@@ -86,7 +77,7 @@ test "any caps are applied, or refused, as the model has it" (trip: Trip, grants
 }
 
 test "caps that no bill is over change nothing" (trip: Trip, room: [u8?; 3]) {
-  var voyage = trip.without_caps()
+  var voyage = trip.voyage()
   before = settle(voyage)
   for at, bill in before.bills {
     if room[at] is some(cents) { voyage.programs[at].cap = bill.total + Money.units(cents) }
@@ -96,11 +87,11 @@ test "caps that no bill is over change nothing" (trip: Trip, room: [u8?; 3]) {
 }
 
 test "a program with a cap never pays more for any program's cap" (trip: Trip, grants: [Grant; 3]) {
-  voyage = trip.with_caps(grants)
+  voyage = with_caps(trip, grants)
   settled = settle(voyage) catch Refusal { problem: :nobody_takes_cuts, .. } { return }
   var lifted = copy voyage
   lifted.programs[each(0..3)].cap = none
-  others = [settle(trip.without_caps()), settle(lifted)]
+  others = [settle(trip.voyage()), settle(lifted)]
   for at, program in voyage.programs {
     if program.cap is none { continue }
     expect others.all(other => settled.bills[at].total <= other.bills[at].total)

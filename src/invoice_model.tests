@@ -1,9 +1,10 @@
 // Compares the library with a slow model of the invoice, which starts from the model of the log.
 import ./invoice { LineOutcome, SettledInvoice, SettledLine }
-import ./model { Member, Model, Place, Plan, Step, apportion, model_of }
+import ./model { Member, Model, Place, apportion }
 import ./money { Money }
 import ./problems { Refusal }
 import ./samples { fee, refusal_of, ship, work }
+import ./trips { Trip }
 import ./voyage { Line, Voyage }
 import ../resettle { Bill, Settlement, settle }
 
@@ -87,17 +88,13 @@ pub fn with_invoice(model: Model, items: [Item], adjustment: Int) -> Voyage {
   Voyage { ..model.voyage(), invoice: tally_of(model, items, max(adjustment, lowest)).lines }
 }
 
-test "any invoice is settled, or refused as too low, as the model has it" (
-  plan: Plan,
-  steps: List<Step>,
-  turns_back: Bool,
-  items: List<Item>,
-  offset: i16,
-) {
-  model = model_of(plan, steps, turns_back)
+test "any invoice is settled, or refused as too low, as the model has it" (trip: Trip) {
+  model = trip.model()
   sailing = sailing_of(model)
-  adjustment = each(Int(offset), offset - sailing.sum(), offset + sailing.sum())
-  tally = tally_of(model, items, adjustment)
+
+  // The rules change where the adjustment passes all of the sailing, either way.
+  adjustment = Int(trip.adjustment) + each(0, -sailing.sum(), sailing.sum())
+  tally = tally_of(model, trip.items, adjustment)
   voyage = Voyage { ..model.voyage(), invoice: tally.lines }
   if -adjustment > sailing.sum() {
     expect refusal_of(voyage) == Refusal { problem: :invoice_too_low }
@@ -118,7 +115,7 @@ test "any invoice is settled, or refused as too low, as the model has it" (
     }),
   }
 
-  shares = plan.shares.map(share => Int(share))
+  shares = trip.plan.shares.map(share => Int(share))
   beyond = adjustment - sailing.sum()
   by_log = settle(model.voyage())
   expect Settlement { ..settled, cost: by_log.cost, bills: by_log.bills, invoice: none } == by_log
@@ -144,13 +141,8 @@ test "any invoice is settled, or refused as too low, as the model has it" (
   }
 }
 
-test "any ship lines that come to the log's cost change no bill" (
-  plan: Plan,
-  steps: List<Step>,
-  turns_back: Bool,
-  amounts: List<i16>,
-) {
-  model = model_of(plan, steps, turns_back)
+test "any ship lines that come to the log's cost change no bill" (trip: Trip, amounts: List<i16>) {
+  model = trip.model()
   voyage = with_invoice(model, amounts.map(cents => Item.ship(cents)), 0)
   expect settle(voyage).bills == settle(model.voyage()).bills
 }

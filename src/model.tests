@@ -4,6 +4,7 @@ import ./charges { Departure, Outcome }
 import ./money { Money }
 import ./problems { Problem, Refusal }
 import ./samples { call, delay, detour, early_call, job, refusal_of, skip }
+import ./trips { Trip }
 import ./voyage { Entry, Job, Program, Reason, Stop, Voyage }
 import ../resettle { Settlement, settle }
 
@@ -228,13 +229,9 @@ fn Model.expect_bills(self, settled: Settlement, planned: Int) {
   }
 }
 
-test "any voyage is settled as the model settles it" (
-  plan: Plan,
-  steps: List<Step>,
-  turns_back: Bool,
-) {
-  planned = model_in_port(plan).forecast()
-  model = model_of(plan, steps, turns_back)
+test "any voyage is settled as the model settles it" (trip: Trip) {
+  planned = model_in_port(trip.plan).forecast()
+  model = trip.model()
   settled = settle(model.voyage())
   expect settled.cost.units == model.forecast() + model.work.sum()
   expect settled.planned.units == planned
@@ -267,12 +264,9 @@ fn Model.wrong_entries(self) -> List<(Entry, Problem)> {
   wrong
 }
 
-test "a log that goes wrong or ends early is refused, with where and why" (
-  plan: Plan,
-  steps: List<Step>,
-) {
-  var model = model_in_port(plan)
-  for step in steps { model.apply(step) }
+test "a log that goes wrong or ends early is refused, with where and why" (trip: Trip) {
+  var model = model_in_port(trip.plan)
+  for step in trip.steps { model.apply(step) }
   voyage = model.voyage()
 
   for (entry, problem) in model.wrong_entries() {

@@ -1,9 +1,8 @@
 // Reads the figures back from the printed report, as someone who checks a bill would.
-import ./caps_model { Grant, Trip }
-import ./invoice_model { Item, with_invoice }
-import ./model { Plan, Step, model_of }
+import ./caps_model { Grant, with_caps }
 import ./problems { Refusal }
 import ./samples { capped, circuit_with, delay, even_split, fee, ship, stormy, with_detour }
+import ./trips { Trip }
 import ./voyage { ShipLine }
 import ../resettle { settle }
 
@@ -80,12 +79,8 @@ fn expect_costs(table: Str, bills: [Row], settled: Settlement) {
     == (settled.planned, settled.weather, settled.savings)
 }
 
-test "the printed figures are the settlement's, and add up" (
-  plan: Plan,
-  steps: List<Step>,
-  turns_back: Bool,
-) {
-  voyage = model_of(plan, steps, turns_back).voyage()
+test "the printed figures are the settlement's, and add up" (trip: Trip) {
+  voyage = trip.without_invoice()
   settled = settle(voyage)
   printed = report(settled, voyage)
   tables = printed.split_text("\n\n").list()
@@ -97,14 +92,8 @@ test "the printed figures are the settlement's, and add up" (
   expect_costs(tables[tables.size - 2], bills, settled)
 }
 
-test "with an invoice, the printed bills add up to its undisputed lines" (
-  plan: Plan,
-  steps: List<Step>,
-  turns_back: Bool,
-  items: List<Item>,
-  adjustment: i16,
-) {
-  voyage = with_invoice(model_of(plan, steps, turns_back), items, adjustment)
+test "with an invoice, the printed bills add up to its undisputed lines" (trip: Trip) {
+  voyage = trip.with_invoice()
   settled = settle(voyage)
   invoice = settled.invoice else panic("the voyage has an invoice")
   printed = report(settled, voyage)
@@ -129,11 +118,11 @@ test "with caps, the printed bills add up, and the transfers cancel out" (
   trip: Trip,
   grants: [Grant; 3],
 ) {
-  voyage = trip.with_caps(grants)
+  voyage = with_caps(trip, grants)
   settled = settle(voyage) catch Refusal { problem: :nobody_takes_cuts, .. } { return }
   has_caps = grants.any(grant => grant is not :open)
   rows = printed_bills(voyage)
-  expect_bills(rows[1..], settled.bills, has_invoice: trip.invoice is not none, has_caps)
+  expect_bills(rows[1..], settled.bills, has_invoice: trip.has_invoice, has_caps)
 
   final = rows[0].find("Final bill") else panic("the bills have that column")
   expect column_total(rows[1..], final) == settled.cost
@@ -156,7 +145,7 @@ test "the report ends by naming each bill that's over its cap, and no other" (
   trip: Trip,
   grants: [Grant; 3],
 ) {
-  voyage = trip.with_caps(grants)
+  voyage = with_caps(trip, grants)
   settled = settle(voyage) catch Refusal { problem: :nobody_takes_cuts, .. } { return }
   var expected = ""
   for at, bill in settled.bills {
