@@ -19,35 +19,116 @@ fn figure(cell: Str) -> Money {
   Money.read(cell.replace(",", "")) else panic("it's a number")
 }
 
-fn column_total(rows: [Row], column: Size) -> Money { rows.sum(row => figure(row[column])) }
+data Table { headings: Row, rows: List<Row> }
 
-fn expect_departures(table: Str, departures: [Departure]) {
-  rows = rows_of(table)[1..]
-  expect rows.map(row => (row[0], row[2].replace(",", ""), figure(row[3])))
-    == departures.map(departure => ("{departure.entry}", "{departure.miles}", departure.amount))
+fn table_of(section: Str) -> Table {
+  var rows = rows_of(section)
+  headings = rows.remove(0)
+  expect rows.all(row => row.size == headings.size)
+  Table { headings, rows }
 }
 
-fn expect_bills(rows: [Row], bills: [Bill], has_invoice: Bool, has_caps: Bool = false) {
-  expect rows.map(row => row[0]) == bills.map(bill => bill.program)
-  for at, row in rows {
-    var figures = row[1..].map(cell => figure(cell))
-    (adjustment, fees) = if has_invoice { (figures.remove(4), figures.remove(4)) } else { (0, 0) }
-    transfer = if has_caps { figures.remove(4) } else { 0 }
-    [shared, requested, refund, work, total, paid, due, credit] =
-      figures else panic("a bill has eight other figures")
-    expect shared + requested + refund + work + adjustment + fees + transfer == total
-    expect paid + due - credit == total
+fn Table.cells(self, heading: Str) -> List<Text> {
+  column = @headings.find(heading) else panic("the table has that column")
+  @rows.map(row => row[column])
+}
 
-    bill = bills[at]
-    expect (shared, requested, -refund, work)
-      == (bill.shared, bill.requested, bill.refund, bill.work)
-    expect (adjustment, fees, transfer) == (bill.adjustment, bill.fees, bill.transfer)
-    expect (paid, due, credit) == (bill.paid, bill.due, bill.credit)
+// A column that isn't printed counts as 0.00.
+fn Table.figures(self, heading: Str) -> List<Money> {
+  if @headings.has(heading) {
+    @cells(heading).map(cell => figure(cell))
+  } else {
+    List.filled(@rows.size, Money(0))
   }
 }
 
-fn expect_costs(table: Str, bills: [Row], settled: Settlement) {
-  costs = Map.of(rows_of(table), row => (row[0], figure(row[1])))
+fn Table.total(self, heading: Str) -> Money { @figures(heading).sum() }
+
+// Reads a section in which each line has a label and an amount.
+fn summary_of(section: Str) -> Map<Text, Money> {
+  Map.of(rows_of(section), row => {
+    [label, cell] = row else panic("the line has two cells")
+    (label, figure(cell))
+  })
+}
+
+// The sections of a report, in their order.
+data Printed {
+  departures: Table?,
+  invoice: (Table, Map<Text, Money>)?,  // its lines, and their totals
+  costs: Map<Text, Money>,
+  bills: Table,
+  ending: Text?,
+}
+
+fn printed(voyage: Voyage) -> Printed {
+  settled = settle(voyage)
+  var sections = report(settled, voyage).split_text("\n\n").map(section => Text(section))
+  departures = if settled.departures.is_empty() { none } else { table_of(sections.remove(0)) }
+  invoice = if voyage.invoice is none {
+    none
+  } else {
+    (table_of(sections.remove(0)), summary_of(sections.remove(0)))
+  }
+
+  costs = summary_of(sections.remove(0))
+  bills = table_of(sections.remove(0))
+  ending = sections.pop()
+  expect sections.is_empty()
+  Printed { departures, invoice, costs, bills, ending }
+}
+
+fn expect_departures(listed: Table, departures: [Departure]) {
+  expect listed.headings == ["Entry", "Departure", "Miles", "Amount", "Settled as"]
+  expect listed.cells("Entry") == departures.map(departure => "{departure.entry}")
+  expect listed.cells("Miles").map(cell => cell.replace(",", ""))
+    == departures.map(departure => "{departure.miles}")
+  expect listed.figures("Amount") == departures.map(departure => departure.amount)
+}
+
+fn expect_invoice(lines: Table, summary: Map<Text, Money>, bills: Table, invoice: SettledInvoice) {
+  expect lines.headings == ["Line", "Item", "Amount", "Settled as"]
+  expect lines.cells("Line") == invoice.lines.map(line => "{line.line}")
+  expect lines.figures("Amount") == invoice.lines.map(line => line.amount)
+  expect lines.cells("Settled as").map(cell => cell == "disputed")
+    == invoice.lines.map(line => line.outcome is :disputed)
+
+  // The bills add up to the undisputed lines.
+  total = lines.total("Amount")
+  disputed =
+    Table { ..lines, rows: lines.rows.filter(row => row.last() == "disputed") }.total("Amount")
+  expect summary.keys() == ["Invoice's total", "Disputed", "Log's cost"]
+  expect summary.values() == [total, disputed, invoice.logged]
+  expect bills.total("Final bill") == total - disputed
+}
+
+fn expect_bills(listed: Table, bills: [Bill], voyage: Voyage) {
+  var parts: Row = ["Shared", "Requested", "Refund", "Work"]
+  if voyage.invoice is not none { parts.extend(["Adjustment", "Fees"]) }
+  if voyage.programs.any(program => program.cap is not none) { parts.push("Transfer") }
+  expect listed.headings == ["Program"] + parts + ["Final bill", "Paid", "Due", "Credit"]
+  expect listed.cells("Program") == bills.map(bill => bill.program)
+  expect listed.total("Transfer") == 0
+
+  for at, bill in bills {
+    row = Table { ..listed, rows: [listed.rows[at]] }
+    expect parts.sum(part => row.total(part)) == row.total("Final bill")
+    expect row.total("Paid") + row.total("Due") - row.total("Credit") == row.total("Final bill")
+  }
+
+  expect listed.figures("Shared") == bills.map(bill => bill.shared)
+  expect listed.figures("Requested") == bills.map(bill => bill.requested)
+  expect listed.figures("Refund") == bills.map(bill => -bill.refund)
+  expect listed.figures("Work") == bills.map(bill => bill.work)
+  expect listed.figures("Adjustment") == bills.map(bill => bill.adjustment)
+  expect listed.figures("Fees") == bills.map(bill => bill.fees)
+  expect listed.figures("Transfer") == bills.map(bill => bill.transfer)
+  expect listed.figures("Paid") == bills.map(bill => bill.paid)
+  expect listed.figures("Due") == bills.map(bill => bill.due)
+  expect listed.figures("Credit") == bills.map(bill => bill.credit)
+}
+
+fn expect_costs(costs: Map<Text, Money>, bills: Table, settled: Settlement) {
   expect costs.has("Savings refunded") == (settled.refund > 0)
   refunded = costs.get("Savings refunded") else 0
   has_invoice = settled.invoice is not none
@@ -65,81 +146,34 @@ fn expect_costs(table: Str, bills: [Row], settled: Settlement) {
     == costs["Ship's cost"]
 
   // Its lines are the totals of the bills' columns.
-  expect costs["Shared by all"] == column_total(bills, 1)
-  expect costs["Requested, less refunds"] == column_total(bills, 2) + column_total(bills, 3)
-  expect refunded == -column_total(bills, 3)
-  expect costs["Work"] == column_total(bills, 4)
-  if has_invoice {
-    expect (adjustment, fees) == (column_total(bills, 5), column_total(bills, 6))
+  expect costs["Shared by all"] == bills.total("Shared")
+  expect costs["Requested, less refunds"] == bills.total("Requested") + bills.total("Refund")
+  expect refunded == -bills.total("Refund")
+  expect costs["Work"] == bills.total("Work")
+  expect (adjustment, fees) == (bills.total("Adjustment"), bills.total("Fees"))
+  expect costs["Ship's cost"] == bills.total("Final bill")
+
+  expect (
+    costs["Planned sailing"],
+    costs["Weather losses"],
+    -costs["Savings"],
+    costs["Ship's cost"],
+  ) == (settled.planned, settled.weather, settled.savings, settled.cost)
+}
+
+test "the printed figures are the settlement's, and add up" (trip: Trip, grants: [Grant; 3]) {
+  voyage = each(trip.without_invoice(), trip.with_invoice(), with_caps(trip, grants))
+  settled = settle(voyage) catch Refusal { problem: :nobody_takes_cuts, .. } { return }
+  page = printed(voyage)
+  if page.departures is some(listed) { expect_departures(listed, settled.departures) }
+  if page.invoice is some((lines, summary)) {
+    expect_invoice(lines, summary, page.bills, settled.invoice else panic("the voyage has one"))
   }
 
-  expect costs["Ship's cost"] == column_total(bills, if has_invoice { 7 } else { 5 })
-
-  expect (costs["Planned sailing"], costs["Weather losses"], -costs["Savings"])
-    == (settled.planned, settled.weather, settled.savings)
+  expect_costs(page.costs, page.bills, settled)
+  expect_bills(page.bills, settled.bills, voyage)
+  expect (page.ending is not none) == settled.bills.any(bill => bill.over_cap > 0)
 }
-
-test "the printed figures are the settlement's, and add up" (trip: Trip) {
-  voyage = trip.without_invoice()
-  settled = settle(voyage)
-  printed = report(settled, voyage)
-  tables = printed.split_text("\n\n").list()
-  expect tables.size == if settled.departures.is_empty() { 2 } else { 3 }
-
-  if tables.size == 3 { expect_departures(tables[0], settled.departures) }
-  bills = rows_of(tables[tables.size - 1])[1..]
-  expect_bills(bills, settled.bills, has_invoice: false)
-  expect_costs(tables[tables.size - 2], bills, settled)
-}
-
-test "with an invoice, the printed bills add up to its undisputed lines" (trip: Trip) {
-  voyage = trip.with_invoice()
-  settled = settle(voyage)
-  invoice = settled.invoice else panic("the voyage has an invoice")
-  printed = report(settled, voyage)
-  tables = printed.split_text("\n\n").list()
-  expect tables.size == if settled.departures.is_empty() { 4 } else { 5 }
-
-  if tables.size == 5 { expect_departures(tables[0], settled.departures) }
-  bills = rows_of(tables[tables.size - 1])[1..]
-  expect_bills(bills, settled.bills, has_invoice: true)
-  expect_costs(tables[tables.size - 2], bills, settled)
-
-  lines = rows_of(tables[tables.size - 4])[1..]
-  expect lines.map(row => (row[0], figure(row[2]), row[3] == "disputed"))
-    == invoice.lines.map(line => ("{line.line}", line.amount, line.outcome is :disputed))
-  disputed = column_total(lines.filter(row => row[3] == "disputed"), 2)
-  expect rows_of(tables[tables.size - 3]).map(row => figure(row[1]))
-    == [column_total(lines, 2), disputed, invoice.logged]
-  expect column_total(bills, 7) == column_total(lines, 2) - disputed
-}
-
-test "with caps, the printed bills add up, and the transfers cancel out" (
-  trip: Trip,
-  grants: [Grant; 3],
-) {
-  voyage = with_caps(trip, grants)
-  settled = settle(voyage) catch Refusal { problem: :nobody_takes_cuts, .. } { return }
-  has_caps = grants.any(grant => grant is not :open)
-  rows = printed_bills(voyage)
-  expect_bills(rows[1..], settled.bills, has_invoice: trip.has_invoice, has_caps)
-
-  final = rows[0].find("Final bill") else panic("the bills have that column")
-  expect column_total(rows[1..], final) == settled.cost
-  expect (rows[0][final - 1] == "Transfer") == has_caps
-  if has_caps { expect column_total(rows[1..], final - 1) == 0 }
-}
-
-// The table of bills, and all that's printed after it.
-fn printed_ending(voyage: Voyage) -> (Text, Text?) {
-  printed = report(settle(voyage), voyage)
-  (_, after_cost) = printed.cut_text("Ship's cost")
-  (_, bills) = (after_cost else panic("the report has that line")).cut_text("\n\n")
-  (table, rest) = (bills else panic("the bills come next")).cut_text("\n\n")
-  (table, rest)
-}
-
-fn printed_bills(voyage: Voyage) -> List<Row> { rows_of(printed_ending(voyage).0) }
 
 test "the report ends by naming each bill that's over its cap, and no other" (
   trip: Trip,
@@ -154,35 +188,36 @@ test "the report ends by naming each bill that's over its cap, and no other" (
     }
   }
 
-  ending = printed_ending(voyage).1.map(lines => lines.replace(",", ""))
+  ending = printed(voyage).ending.map(lines => lines.replace(",", ""))
   expect ending == if expected.is_empty() { none } else { expected }
 }
 
 test "each bill that's over its cap has one line, whatever its program's name" {
   var voyage = Voyage { ..with_detour(capped(tide: 1000, surf: 0)), invoice: [ship(3300), fee(40)] }
   voyage.programs[2].name = "surf\nwave"
-  expect printed_ending(voyage).1
+  expect printed(voyage).ending
     == "tide is 1,500.00 over its cap of 1,000.00\nsurf\u{fffd}wave is 10.00 over its cap of 0.00\n"
 }
 
 test "any cap adds a column of transfers, even if nothing is cut" {
-  without_caps = printed_bills(stormy())
-  expect not without_caps[0].has("Transfer")
+  without_caps = printed(stormy()).bills
+  expect not without_caps.headings.has("Transfer")
 
-  var rows = printed_bills(each(capped(tide: 1000), capped(tide: 5000), capped(surf: 400)))
-  expect rows.map(row => row[5]) == ["Transfer", "0.00", "0.00", "0.00"]
-  for edit row in rows { _ = row.remove(5) }
-  expect rows == without_caps
+  bills = printed(each(capped(tide: 1000), capped(tide: 5000), capped(surf: 400))).bills
+  expect bills.cells("Transfer") == ["0.00", "0.00", "0.00"]
+  expect bills.headings.join(", ")
+    == without_caps.headings.join(", ").replace("Work", "Work, Transfer")
+  for heading in without_caps.headings {
+    expect bills.cells(heading) == without_caps.cells(heading)
+  }
 }
 
 test "with an invoice, the transfers come between the fees and the final bills" {
-  rows = printed_bills(Voyage { ..capped(tide: 900), invoice: [ship(2200), fee(40)] })
-  expect rows.map(row => copy row[6..9]) == [
-    ["Fees", "Transfer", "Final bill"],
-    ["20.00", "-320.00", "900.00"],
-    ["10.00", "160.00", "670.00"],
-    ["10.00", "160.00", "670.00"],
-  ]
+  bills = printed(Voyage { ..capped(tide: 900), invoice: [ship(2200), fee(40)] }).bills
+  expect bills.headings.join(", ").contains("Fees, Transfer, Final bill")
+  expect bills.cells("Fees") == ["20.00", "10.00", "10.00"]
+  expect bills.cells("Transfer") == ["-320.00", "160.00", "160.00"]
+  expect bills.cells("Final bill") == ["900.00", "670.00", "670.00"]
 }
 
 test "the operator's words can't add a row to the report" {
