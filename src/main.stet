@@ -2,10 +2,9 @@
 import cli
 import io
 import json
-import system
-import ./reading { explain, read_voyage }
 import ./report { report }
-import ../resettle { settle }
+import ./wording { as_one_line, explain }
+import ../resettle { Voyage, settle }
 
 // Settles a shared voyage, given as JSON in FILE or on standard input.
 data Options {
@@ -29,7 +28,8 @@ fn main() -> u8 {
     return stop(unreadable_input, "{e}")
   }
 
-  voyage = read_voyage(input) catch e { return stop(bad_voyage, explain(e)) }
+  // Reading is strict, since a misspelled field would otherwise drop out of the bills unnoticed.
+  voyage = json.decode_strict<Voyage>(input) catch e { return stop(bad_voyage, explain(e, input)) }
   settlement = settle(voyage) catch refusal { return stop(bad_voyage, "{refusal}") }
   finish(if options.json { json.encode(settlement) + "\n" } else { report(settlement, voyage) })
 }
@@ -42,7 +42,5 @@ fn finish(output: Str) -> u8 {
 }
 
 fn stop(exit_code: u8, message: Str) -> u8 {
-  // `unquoted_line` escapes every other control character.
-  line = system.unquoted_line(message.replace("\t", `\x09`))
-  io.report(exit_code, "resettle: {line}")
+  io.report(exit_code, "resettle: {as_one_line(message)}")
 }
