@@ -1,5 +1,5 @@
 // Prices the voyage as it was planned.
-import ./ledger { charge_jobs }
+import ./amounts { add_jobs }
 import ./money { Money, cents, is_within_a_cent, split, times }
 import ./rules
 import ./voyage { Voyage, has_distinct_names }
@@ -82,7 +82,7 @@ fn with_planned_work(voyage: Voyage, take parts: List<Money>) -> List<Money> {
     // The work so far is no more than all of it, so it fits if that does.
     prove rules.cost_of(rules.work_planned(voyage.stops[..at + 1]))
       <= rules.cost_of(rules.work_planned(voyage.stops))
-    _ = charge_jobs(edit amounts, voyage.programs, stop.work)
+    _ = add_jobs(edit amounts, voyage.programs, stop.work)
   }
 
   amounts

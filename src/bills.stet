@@ -1,6 +1,6 @@
 // What each program has to pay, and how that's made up.
 import ./cap_rules
-import ./invoice { Costs }
+import ./costs { Costs }
 import ./money { Cost, Money, add_up, cents, excess }
 import ./rules
 import ./sharing { Sharing }

@@ -1,5 +1,6 @@
 // Decides who bears each departure from the plan, once the whole log has been measured.
-import ./ledger { Change, no_charges }
+import ./amounts { zero_amounts }
+import ./ledger { Change }
 import ./lemmas
 import ./money { Money, cents, minus, plus }
 import ./problems { Problem, Refusal }
@@ -91,8 +92,8 @@ pub fn assign_changes(voyage: Voyage, changes: [Change]) -> Charges {
   claim if rules.totals_fit(voyage, voyage.log) { succeeds }
 
   var charges = Charges {
-    requested: no_charges(voyage.programs),
-    refundable: no_charges(voyage.programs),
+    requested: zero_amounts(voyage.programs),
+    refundable: zero_amounts(voyage.programs),
   }
 
   for at in 0..voyage.log.size {

@@ -1,21 +1,13 @@
 // Applies the operator's invoice, once the log has been settled.
+import ./amounts { add_jobs, zero_amounts }
+import ./costs { Costs }
 import ./invoice_rules
-import ./ledger { Ledger, charge_jobs, no_charges }
+import ./ledger { Ledger }
 import ./money { Money, add_up, cents, is_within_a_cent, minus, plus, split }
 import ./problems { Problem, Refusal }
 import ./rules
 import ./sites { Sites, sites_in }
 import ./voyage { Line, Voyage, find_program, has_distinct_names }
-
-// What the programs pay for, apart from their sailing and delays as the log prices them. A list of
-// amounts has one for each program, in the voyage's order.
-pub data Costs {
-  total: Money,  // the ship's cost
-  work: List<Money>,
-  adjustments: List<Money>,
-  fees: List<Money>,
-  invoice: SettledInvoice? = none,
-}
 
 pub data SettledInvoice {
   total: Money,     // the sum of all of its lines
@@ -31,22 +23,6 @@ pub data SettledLine {
 }
 
 pub type LineOutcome = ship | shared | disputed | charged(program: Text)
-
-// Whether the costs account for all of the ship's cost but the log's miles and delays, and none of
-// them takes more off a bill than its sailing.
-pub spec fn Costs.balance(self, voyage: Voyage, sailing: [Money]) -> Bool {
-  sailing.size == @work.size == @adjustments.size == @fees.size
-    and @total.units
-      == rules.cost_behind(voyage, voyage.log) + cents(@work) + cents(@adjustments) + cents(@fees)
-    and every i in 0..sailing.size {
-      @work[i] >= 0 and @fees[i] >= 0 and @adjustments[i].units + sailing[i].units >= 0
-    }
-}
-
-pub fn costs_by_log(voyage: Voyage, ledger: Ledger) -> Costs {
-  nothing = no_charges(voyage.programs)
-  Costs { total: ledger.cost, work: ledger.work, adjustments: nothing, fees: nothing }
-}
 
 // `sailing` is each program's shared part and requests, less its refund and its requested delays.
 pub fn costs_by_invoice(voyage: Voyage, lines: [Line], ledger: Ledger, sailing: [Money]) -> Costs {
@@ -310,7 +286,7 @@ fn work_not_replaced(voyage: Voyage, lines: [Line]) -> List<Money> {
   }
 
   proof invoice_rules.each_entry_is_known(voyage, voyage.log)
-  var amounts = no_charges(voyage.programs)
+  var amounts = zero_amounts(voyage.programs)
   for at, entry in voyage.log {
     invariant amounts.size == voyage.programs.size and every i, program in voyage.programs {
       amounts[i].units
@@ -328,7 +304,7 @@ fn work_not_replaced(voyage: Voyage, lines: [Line]) -> List<Money> {
 
     prove jobs == invoice_rules.jobs_of(entry)
       .filter(job => not invoice_rules.is_replaced(job.program, entry, lines))
-    _ = charge_jobs(edit amounts, voyage.programs, jobs)
+    _ = add_jobs(edit amounts, voyage.programs, jobs)
   }
 
   amounts

@@ -1,10 +1,11 @@
 // Follows the log, and keeps track of what it cost and what each entry changed.
+import ./amounts { add_jobs, zero_amounts }
 import ./distances { Distances }
 import ./money { Money, cents, plus, times }
 import ./problems { Problem, Refusal }
 import ./route { Move, Route }
 import ./rules
-import ./voyage { Entry, Job, Program, Voyage, find_program, has_distinct_names }
+import ./voyage { Entry, Voyage, find_program, has_distinct_names }
 
 pub data Ledger {
   route: Route,
@@ -49,7 +50,7 @@ pub fn replay(voyage: Voyage) -> Ledger {
     why is :too_large or rules.is_first_fault(voyage, number)
   }
 
-  var ledger = Ledger { route: voyage.agreed_route(), work: no_charges(voyage.programs) }
+  var ledger = Ledger { route: voyage.agreed_route(), work: zero_amounts(voyage.programs) }
   for at in 0..voyage.log.size {
     // The rules hold after every entry, and not just at the end of the voyage.
     invariant ledger.follows(voyage, voyage.log[..at])
@@ -96,7 +97,7 @@ fn Ledger.post(edit self, voyage: Voyage, at: Size) {
   prove rules.cost_of(rules.work_done(after))
     == rules.cost_of(rules.work_done(before)) + rules.cost_of(entry.work())
 
-  work = charge_jobs(edit @work, voyage.programs, entry.work())
+  work = add_jobs(edit @work, voyage.programs, entry.work())
   @cost = plus(@cost, plus(times(voyage.cost_per_mile, move.sailed), plus(waiting, work)))
 
   @changes.push(Change {
@@ -118,42 +119,4 @@ fn follow(edit route: Route, distances: Distances, entry: Entry) -> Move {
     :skip(skip) => route.skip(distances, skip.place)
     :delay(delay) => Move { sailed: delay.miles, added: delay.miles }
   }
-}
-
-pub fn no_charges(programs: [Program]) -> List<Money> { List.filled(programs.size, Money(0)) }
-
-// Charges each job to its program, and returns what they cost together.
-pub fn charge_jobs(edit charges: List<Money>, programs: [Program], jobs: [Job]) -> Money {
-  proved require charges.size == programs.size and has_distinct_names(programs)
-
-  claim charges.size == programs.size
-  claim if rules.are_for_known(jobs, programs) { succeeds or fails :too_large } else { fails }
-  claim if rules.are_for_known(jobs, programs)
-      and (old charges).all(charge => charge >= 0)
-      and cents(old charges) + rules.cost_of(jobs) <= Int.max_value() {
-    succeeds
-  }
-
-  claim if succeeds {
-    result.units == rules.cost_of(jobs) and cents(charges) == cents(old charges) + result.units
-  }
-
-  claim if succeeds {
-    every i in 0..programs.size {
-      charges[i].units == (old charges)[i].units + rules.cost_to(programs[i].name, jobs)
-    }
-  }
-
-  var total: Money = 0
-  for at, job in jobs {
-    invariant every i in 0..programs.size {
-      charges[i].units == (old charges)[i].units + rules.cost_to(programs[i].name, jobs[..at])
-    }
-
-    payer = find_program(programs, job.program)
-    charges[payer] = plus(charges[payer], job.cost)
-    total = plus(total, job.cost)
-  }
-
-  total
 }

@@ -4,7 +4,8 @@ import ./agreement { price_plan }
 import ./bills { Bill, write_bills }
 import ./caps { apply_caps }
 import ./charges { Departure, assign_changes }
-import ./invoice { SettledInvoice, costs_by_invoice, costs_by_log }
+import ./costs { costs_by_log }
+import ./invoice { SettledInvoice, costs_by_invoice }
 import ./ledger { replay }
 import ./lemmas
 import ./money { Money }
