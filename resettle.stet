@@ -191,7 +191,7 @@ pub fn settle(trip: Voyage) -> Settlement fails Refusal {
       rules.calls_at(place, log) + rules.skips_of(place, log) == rules.stops_at(place, trip.stops)
     }
   } by {
-    rules.no_stop_is_used_twice(trip, log, place)
+    lemmas.no_stop_is_used_twice(trip, log, place)
   }
 
   // Work that's invoiced at a place where the ship never was is disputed, so nobody pays for it.
@@ -202,7 +202,7 @@ pub fn settle(trip: Voyage) -> Settlement fails Refusal {
       }
     }
   } by {
-    if trip.invoice is some(lines) { invoice_rules.unvisited_work_is_disputed(lines, trip) }
+    if trip.invoice is some(lines) { lemmas.unvisited_work_is_disputed(lines, trip) }
   }
 
   // 6. The invoice
@@ -252,7 +252,7 @@ pub fn settle(trip: Voyage) -> Settlement fails Refusal {
         every bill in result.bills { rules.is_as_logged(bill, log) }
       }
   } by {
-    if trip.invoice is some(lines) { invoice_rules.a_match_adds_nothing(lines, trip) }
+    if trip.invoice is some(lines) { lemmas.a_match_adds_nothing(lines, trip) }
   }
 
   // 7. Caps

@@ -124,7 +124,7 @@ fn Charges.post(edit self, voyage: Voyage, changes: [Change], at: Size) {
   spec before = voyage.log[..at]
   spec after = voyage.log[..at + 1]
   prove after[..at] == before
-  proof rules.stays_sound_when_cut(voyage, voyage.log, at + 1)
+  proof lemmas.stays_sound_when_cut(voyage, voyage.log, at + 1)
   proof lemmas.is_counted_once(voyage, at)
   prove rules.measures_last(changes[at], voyage, after)
   prove @requested.all(charge => charge >= 0)

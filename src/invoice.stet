@@ -3,6 +3,7 @@ import ./amounts { add_jobs, zero_amounts }
 import ./costs { Costs }
 import ./invoice_rules
 import ./ledger { Ledger }
+import ./lemmas
 import ./money { Money, add_up, cents, is_within_a_cent, minus, plus, split }
 import ./problems { Problem, Refusal }
 import ./rules
@@ -103,9 +104,9 @@ pub fn costs_by_invoice(voyage: Voyage, lines: [Line], ledger: Ledger, sailing: 
     every part in result.adjustments { part == 0 }
   }
 
-  proof invoice_rules.each_entry_is_known(voyage, log)
-  proof invoice_rules.outcomes_add_up(lines, log)
-  proof invoice_rules.work_left_is_logged(lines, log, log.size)
+  proof lemmas.each_entry_is_known(voyage, log)
+  proof lemmas.outcomes_add_up(lines, log)
+  proof lemmas.work_left_is_logged(lines, log, log.size)
   prove log[..log.size] == log
   prove programs.sum(program => rules.delays_for(voyage, log, program.name)) >= 0
   settled = judge_lines(voyage, lines)
@@ -285,7 +286,7 @@ fn work_not_replaced(voyage: Voyage, lines: [Line]) -> List<Money> {
       == lines.any(line => line is :work(work) and work.program == site.0 and work.place == site.1)
   }
 
-  proof invoice_rules.each_entry_is_known(voyage, voyage.log)
+  proof lemmas.each_entry_is_known(voyage, voyage.log)
   var amounts = zero_amounts(voyage.programs)
   for at, entry in voyage.log {
     invariant amounts.size == voyage.programs.size and every i, program in voyage.programs {
@@ -295,7 +296,7 @@ fn work_not_replaced(voyage: Voyage, lines: [Line]) -> List<Money> {
 
     invariant cents(amounts) == rules.cost_of(invoice_rules.work_left(lines, voyage.log[..at]))
 
-    proof invoice_rules.work_left_is_logged(lines, voyage.log, at + 1)
+    proof lemmas.work_left_is_logged(lines, voyage.log, at + 1)
     place = entry.place() else continue
     jobs = entry.work().filter(job => not replaced.has((job.program, place)))
     prove every job in entry.work() {

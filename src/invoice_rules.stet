@@ -3,10 +3,7 @@
 import ./bills { Bill }
 import ./invoice { LineOutcome, SettledInvoice, SettledLine }
 import ./money { is_within_a_cent }
-import ./rules {
-  are_for_known, cost_behind, cost_of, cost_to, delays_for, is_known, knows_its_programs,
-  reason_for, ship_cost, work_done,
-}
+import ./rules { cost_behind, cost_of, cost_to, delays_for, is_known, reason_for, ship_cost }
 import ./voyage { Entry, Job, Line, Voyage }
 
 pub spec fn is_at(entry: Entry, place: Str) -> Bool {
@@ -210,78 +207,4 @@ pub spec fn matches_log(lines: [Line], voyage: Voyage) -> Bool {
 
 pub spec fn was_ever_at(place: Str, voyage: Voyage) -> Bool {
   place == voyage.start or voyage.log.any(entry => is_at(entry, place) and entry is not :skip(_))
-}
-
-pub proof fn ship_lines_replace_nothing(lines: [Line], log: [Entry]) {
-  decreases log.size
-
-  claim if lines.all(line => line is :ship(_)) { work_left(lines, log) == work_done(log) }
-
-  if not log.is_empty() { ship_lines_replace_nothing(lines, log[..log.size - 1]) }
-}
-
-// An invoice that matches the log is sound line by line, and leaves nothing to divide or charge.
-pub proof fn a_match_adds_nothing(lines: [Line], voyage: Voyage) {
-  spec log = voyage.log
-
-  claim if matches_log(lines, voyage) {
-    adjustment(lines, voyage) == 0
-      and total_with(:shared, lines, log) == 0
-      and (every line in lines { is_known_line(line, voyage) })
-      and lines.any(line => line is :ship(_))
-      and every program: Text {
-        work_billed_to(program, lines, log) == cost_to(program, work_done(log))
-          and fees_charged_to(program, lines, log) == 0
-      }
-  }
-
-  ship_lines_replace_nothing(lines, log)
-}
-
-pub proof fn unvisited_work_is_disputed(lines: [Line], voyage: Voyage) {
-  claim every line in lines {
-    if is_known_line(line, voyage) and line is :work(work) and not was_ever_at(work.place, voyage) {
-      outcome_of(line, voyage.log) is :disputed
-    }
-  }
-}
-
-pub proof fn each_entry_is_known(voyage: Voyage, log: [Entry]) {
-  require knows_its_programs(voyage, log)
-  decreases log.size
-
-  claim every entry in log {
-    are_for_known(jobs_of(entry), voyage.programs)
-      and if reason_for(entry) is some(:request(asker)) { is_known(asker, voyage.programs) }
-  }
-
-  if not log.is_empty() { each_entry_is_known(voyage, log[..log.size - 1]) }
-}
-
-// What's left of any part of the log's work is no more than all of it.
-pub proof fn work_left_is_logged(lines: [Line], log: [Entry], size: Int) {
-  require 0 <= size <= log.size
-  decreases log.size
-
-  claim cost_of(work_left(lines, log[..size])) <= cost_of(work_done(log))
-
-  if not log.is_empty() {
-    work_left_is_logged(lines, log[..log.size - 1], min(size, log.size - 1))
-  }
-}
-
-// Each line has one outcome, and only a ship line can be negative.
-pub proof fn outcomes_add_up(lines: [Line], log: [Entry]) {
-  decreases lines.size
-
-  claim invoice_total(lines)
-    == total_with(:ship, lines, log)
-      + total_with(:shared, lines, log)
-      + total_with(:disputed, lines, log)
-      + total_charged(lines, log)
-  claim total_with(:shared, lines, log) >= 0
-    and total_with(:disputed, lines, log) >= 0
-    and total_charged(lines, log) >= 0
-
-  if not lines.is_empty() { outcomes_add_up(lines[..lines.size - 1], log) }
 }

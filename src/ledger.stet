@@ -1,6 +1,7 @@
 // Follows the log, and keeps track of what it cost and what each entry changed.
 import ./amounts { add_jobs, zero_amounts }
 import ./distances { Distances }
+import ./lemmas
 import ./money { Money, cents, plus, times }
 import ./problems { Problem, Refusal }
 import ./route { Move, Route }
@@ -55,7 +56,7 @@ pub fn replay(voyage: Voyage) -> Ledger {
     // The rules hold after every entry, and not just at the end of the voyage.
     invariant ledger.follows(voyage, voyage.log[..at])
 
-    proof rules.stays_sound_when_cut(voyage, voyage.log, at + 1)
+    proof lemmas.stays_sound_when_cut(voyage, voyage.log, at + 1)
     ledger.post(voyage, at) catch problem { fail Refusal { problem, entry: at + 1 } }
   }
 

@@ -1,5 +1,6 @@
 // The route as it stands: where the ship is, and the stops that it still has to make.
 import ./distances { Distances, Miles, between, has_leg, leg }
+import ./lemmas
 import ./problems { Problem }
 
 pub data Route { here: Text, ahead: List<Text> }
@@ -138,8 +139,8 @@ pub fn Route.skip(edit self, distances: Distances, place: Str) -> Move {
   }
 
   at = @find(place)
-  proof removing_a_stop(distances, @here, @ahead, at)
-  proof legs_around_a_stop(distances, @here, @ahead, at)
+  proof lemmas.removing_a_stop(distances, @here, @ahead, at)
+  proof lemmas.legs_around_a_stop(distances, @here, @ahead, at)
   saved = extra_miles(distances, @place_before(at), place, @ahead.get(at + 1))
   _ = @ahead.remove(at)
   Move { sailed: 0, added: -saved }
@@ -186,38 +187,4 @@ fn extra_miles(distances: Distances, from: Str, via: Str, to: Str?) -> Int {
   next = to else return outward
   onward = between(distances, via, next)
   (outward - between(distances, from, next)).checked_add(onward) else fail Problem.too_large
-}
-
-// Removing a stop changes only the legs on either side of it.
-proof fn removing_a_stop(distances: Distances, here: Str, stops: [Text], at: Int) {
-  require 0 <= at < stops.size
-
-  claim miles_through(distances, here, stops) - miles_through(distances, here, stops.without(at))
-    == miles_by_way_of(distances, if at == 0 { here } else { stops[at - 1] }, stops[at..])
-
-  if at > 0 { removing_a_stop(distances, stops[0], stops[1..], at - 1) }
-}
-
-// What it adds to go from `from` to the second of these stops by way of the first.
-spec fn miles_by_way_of(distances: Distances, from: Str, stops: [Text]) -> Int {
-  via = stops.first() else return 0
-  to = stops.get(1) else return leg(distances, from, via)
-  leg(distances, from, via) + leg(distances, via, to) - leg(distances, from, to)
-}
-
-// A charted route has the legs on either side of a stop, and without that stop needs just one more.
-proof fn legs_around_a_stop(distances: Distances, here: Str, stops: [Text], at: Int) {
-  require 0 <= at < stops.size
-
-  spec from = if at == 0 { here } else { stops[at - 1] }
-  spec is_last = at == stops.size - 1
-
-  claim if is_charted(distances, here, stops) {
-    has_leg(distances, from, stops[at])
-      and (is_last or has_leg(distances, stops[at], stops[at + 1]))
-      and is_charted(distances, here, stops.without(at))
-        == (is_last or has_leg(distances, from, stops[at + 1]))
-  }
-
-  if at > 0 { legs_around_a_stop(distances, stops[0], stops[1..], at - 1) }
 }

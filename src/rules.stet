@@ -58,18 +58,6 @@ pub spec fn skips_of(place: Str, log: [Entry]) -> Int {
 
 pub spec fn stops_at(place: Str, stops: [Stop]) -> Int { stops.count(stop => stop.place == place) }
 
-// Every agreed stop has been made, has been skipped or is still ahead.
-pub proof fn no_stop_is_used_twice(voyage: Voyage, log: [Entry], place: Str) {
-  require keeps_to_route(voyage, log)
-
-  claim calls_at(place, log)
-      + skips_of(place, log)
-      + stops_after(voyage, log).count(stop => stop == place)
-    == stops_at(place, voyage.stops)
-
-  if not log.is_empty() { no_stop_is_used_twice(voyage, all_but_last(log), place) }
-}
-
 // Whether the table has every leg that was sailed, and every leg of the route as it stood at any
 // time.
 pub spec fn has_distances(voyage: Voyage, log: [Entry]) -> Bool {
@@ -391,15 +379,6 @@ pub spec fn is_first_fault(voyage: Voyage, number: Int) -> Bool {
   1 <= number <= voyage.log.size
     and is_sound_so_far(voyage, voyage.log[..number - 1])
     and not is_sound_so_far(voyage, voyage.log[..number])
-}
-
-pub proof fn stays_sound_when_cut(voyage: Voyage, log: [Entry], size: Int) {
-  require 0 <= size <= log.size
-  decreases log.size
-
-  claim if is_sound_so_far(voyage, log) { is_sound_so_far(voyage, log[..size]) }
-
-  if size < log.size { stays_sound_when_cut(voyage, all_but_last(log), size) }
 }
 
 pub spec fn cost_of(jobs: [Job]) -> Int {
