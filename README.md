@@ -2,76 +2,109 @@
 
 Several ocean programs fund one ship to service their buoys, and the voyage rarely follows the plan.
 This library takes what they agreed and what the ship's log says, and gives each program a final bill
-and any credit toward the next voyage. A small command drives it.
+and any credit toward the next voyage. A program pays for the detours that it asked for, everyone
+shares the weather and the savings, and nobody pays for work at a station that was skipped. A small
+command drives the library.
 
-## The command
+## Settling a voyage
 
-Build it with `stet build`, and then run:
+Here is a whole voyage, which is in [examples/small.json](examples/small.json). The programs tide and
+wave agreed to share a trip to the stations A and B, three parts to one. After the call at A, the
+weather closed B. Wave then asked for a detour to its buoy at X, and the ship waited out a storm.
 
-    tmp/main examples/spring.json           # or pass the voyage on standard input
-    tmp/main --json examples/spring.json
+```json
+{
+  "cost_per_mile": 10.00,
+  "programs": [{ "name": "tide", "share": 3 }, { "name": "wave", "share": 1 }],
+  "start": "Port",
+  "stops": [
+    { "place": "A", "work": [{ "program": "tide", "cost": 200 }] },
+    { "place": "B", "work": [{ "program": "tide", "cost": 300 }] },
+    { "place": "Port" }
+  ],
+  "distances": { "Port": { "A": 30, "B": 50, "X": 45 }, "A": { "B": 40, "X": 25 } },
+  "log": [
+    { "event": "call", "place": "A", "work": [{ "program": "tide", "cost": 200 }] },
+    { "event": "skip", "place": "B", "reason": "weather" },
+    { "event": "detour", "place": "X", "reason": { "request": "wave" } },
+    { "event": "delay", "reason": "weather", "cost": 200 },
+    { "event": "call", "place": "Port" }
+  ]
+}
+```
 
-The first prints:
+Build the command, and settle the voyage:
 
-    Entry  Departure                   Miles      Amount  Settled as
-        2  detour to T9 (for tsunami)    110    9,350.00  charge to tsunami
-        3  delay (weather)                35    9,175.00  shared loss
-        5  skip of C4 (weather)         -150  -12,750.00  shared saving
+```sh
+stet build
+tmp/main examples/small.json
+```
 
-    Planned sailing          135,150.00
-    Weather losses             9,175.00
-    Savings                  -12,750.00
-    Shared by all            131,575.00
-    Requested, less refunds    9,350.00
-    Work                      35,950.50
-    Ship's cost              176,875.50
+That prints this report:
 
-    Program     Shared  Requested  Refund       Work  Final bill       Paid        Due    Credit
-    tsunami  65,787.50   9,350.00    0.00  19,500.00   94,637.50  79,575.00  15,062.50      0.00
-    climate  39,472.50       0.00    0.00  16,450.50   55,923.00  58,545.00       0.00  2,622.00
-    carbon   26,315.00       0.00    0.00       0.00   26,315.00  36,030.00       0.00  9,715.00
+```text
+Entry  Departure               Miles   Amount  Settled as
+    2  skip of B (weather)       -60  -600.00  shared saving
+    3  detour to X (for wave)     40   400.00  charge to wave
+    4  delay (weather)             0   200.00  shared loss
 
-[examples/recall.txt](examples/recall.txt) is the report of a voyage that has a refund, and
-[examples/invoiced.txt](examples/invoiced.txt) is that of the voyage above with an invoice. If any
-program has a cap, the bills have a Transfer column, as in [examples/capped.txt](examples/capped.txt).
-If any bill is over its cap, the report ends with a blank line, and then a line for each such bill:
+Planned sailing          1,200.00
+Weather losses             200.00
+Savings                   -600.00
+Shared by all              800.00
+Requested, less refunds    400.00
+Work                       200.00
+Ship's cost              1,400.00
 
-    tide is 200.00 over its cap of 700.00
+Program  Shared  Requested  Refund    Work  Final bill      Paid     Due  Credit
+tide     600.00       0.00    0.00  200.00      800.00  1,400.00    0.00  600.00
+wave     200.00     400.00    0.00    0.00      600.00    300.00  300.00    0.00
+```
 
-That still exits with 0. The command exits with 1 if the voyage is refused, 2 for a wrong option or
+Skipping B saved 600.00 and the storm cost 200.00, and both are shared. Wave alone pays the 400.00
+that its detour added. Each program had paid ahead for the plan, so wave now owes 300.00. Tide has a
+credit of 600.00, half of which is for the work that wasn't done at B.
+
+The command reads standard input if you name no file, and prints the settlement as JSON if you add
+`--json`. It exits with 0 if the voyage is settled, 1 if it's refused, 2 for a wrong option or
 unreadable input, and 3 if its output was lost.
 
-## A voyage
+The folder [examples](examples) has more voyages, each with its report. There is a
+[longer one](examples/spring.txt), the same one [with an invoice](examples/invoiced.txt), one
+[with a refund](examples/recall.txt) and one [with a cap](examples/capped.txt).
 
-[examples/spring.json](examples/spring.json) is a whole one. Money has two decimal places, and miles
-and shares are whole numbers. None may be negative, except an invoice's ship line.
+## Writing a voyage
+
+Money has two decimal places, and miles and shares are whole numbers. None may be negative, except an
+invoice's ship line.
 
 | Field | What it holds |
 |-|-|
-| `cost_per_mile` | The ship's price for sailing |
-| `programs` | Each one's `name` and `share`. Shares are weights, and needn't add up to 100. `paid` is what it paid ahead, if that wasn't the agreed amount: its share of the planned sailing, plus its own planned work. `cap` is optional, and limits what it pays beside its requests, if it's on a fixed grant |
-| `start`, `stops` | The agreed route, including the port where it ends. A stop has a `place`, and may have `work`, a list of `program` and `cost` |
-| `distances` | The miles from place to place. One direction serves for both, unless both are given |
-| `log` | What happened, in order. It has to account for every stop |
-| `invoice` | Optional. The lines that the operator billed, as in [examples/invoiced.json](examples/invoiced.json) |
+| `cost_per_mile` | This is the ship's price for each mile. |
+| `programs` | Each has a `name` and a `share`. Shares are weights, and needn't add up to 100. Give `paid` if the program paid something other than the agreed amount, which is its share of the planned sailing plus its own planned work. Give a `cap` if it's on a fixed grant. |
+| `start`, `stops` | These are the agreed route, including the port where it ends. A stop has a `place`, and may have `work`, which is a list of `program` and `cost`. |
+| `distances` | These are the miles from place to place. One direction serves for both, unless both are given. |
+| `log` | This is what happened, in order. It has to account for every stop. |
+| `invoice` | These are the lines that the ship's operator billed, as in [examples/invoiced.json](examples/invoiced.json). You may leave it out. |
 
-| A log entry's `event` | The ship | Its other fields |
+| A log entry's `event` | What happened | Its other fields |
 |-|-|-|
-| `call` | made its next stop | `place`, `work` |
-| `detour` | made an extra stop | `place`, `reason`, `work` |
-| `early_call` | made a later stop ahead of its turn | `place`, `reason`, `work` |
-| `skip` | gave up a stop ahead | `place`, `reason` |
-| `delay` | sailed extra miles, or waited | `reason`, `miles`, and the wait's `cost` |
+| `call` | The ship made its next stop. | `place`, `work` |
+| `detour` | It made an extra stop. | `place`, `reason`, `work` |
+| `early_call` | It made a later stop ahead of its turn. | `place`, `reason`, `work` |
+| `skip` | It gave up a stop ahead. | `place`, `reason` |
+| `delay` | It sailed extra miles, or waited. | `reason`, `miles`, and the wait's `cost` |
 
-A reason is `"weather"` or `{"request": "PROGRAM"}`. A call that lists no work is billed for none.
+Every entry but a `call` is a *departure* from the plan, and its reason is either `"weather"` or
+`{"request": "PROGRAM"}`. An entry that lists no work is billed for none.
 
 An invoice line has a `kind`, an `item`, which is the operator's words for it, and an `amount`.
 
-| A line's `kind` | It's for | Its other fields |
+| A line's `kind` | What it's for | Its other fields |
 |-|-|-|
-| `ship` | the charter, the fuel or a credit. An invoice needs at least one | |
-| `work` | one program's work at one place, which is the start or in the log | `program`, `place` |
-| `fee` | anything else, such as port dues | `entry`, a log entry's number, if it's for one |
+| `ship` | It's for the charter, the fuel or a credit. | |
+| `work` | It's for one program's work at one place. | `program`, `place` |
+| `fee` | It's for anything else, such as port dues. | `entry`, a log entry's number, if it's for one |
 
 A voyage is refused unless it's *sound*, which means all of this:
 
@@ -90,8 +123,14 @@ quadrillion.
 
 ## How it's settled
 
-- Each departure from the plan is priced by how much it changed the whole voyage, as the route stood
-  at that point in the log. So log a skip when it was decided.
+The log is settled first, then any invoice applies, and then any caps. At the end, a program's credit
+is whatever it paid beyond its final bill, and any shortfall is due. [NOTES.md](NOTES.md) has the
+finer rules.
+
+### The log
+
+- Each departure is priced by how much it changed the whole voyage, as the route stood at that point
+  in the log. So log a skip when it was decided.
 - A *diversion* is a run of detours and early calls that have the same reason, or one alone. It ends
   at a call in turn, at a detour or early call with another reason, or at the end of the log. It's
   settled by the sum of its entries' amounts. Each entry is listed with its own amount and the
@@ -99,17 +138,22 @@ quadrillion.
 - A skip or a delay is settled alone. It doesn't end a diversion, and is no part of it.
 - An extra cost goes to the program that requested it, or is shared if the reason was weather. A
   saving is shared, whatever its reason. So is the planned sailing.
-- Each program pays for the work that the log says was done for it.
 - If savings exceed all of the shared costs, the rest is refunded, in proportion to what each program
   was charged for diversions and skips. Its requested delays count for nothing in that.
-- A program's credit is whatever it paid beyond its final bill.
+- Each program pays for the work that the log says was done for it.
+- The log's cost is the miles sailed at the agreed price, plus the work done and the cost of each
+  delay. Without an invoice, that's the ship's cost.
 
-If there's an invoice, the log is settled first, and then its lines apply:
+Nobody is charged for another program's request. But that request can still move your bill, by ending
+your diversion, by changing what a later departure adds or saves, or through a refund, an adjustment
+or a transfer.
+
+### The invoice
 
 - A program pays its work lines, and they replace any work that's logged for it at that place. But if
   the log skips the place and has no work there for the program, the line is *disputed*. It's listed,
   and nobody pays it.
-- A work line names a place and not a visit. That's a limit where the ship both skipped a place and
+- A work line names a place and not a visit. That matters where the ship both skipped a place and
   stopped there, on a detour or because the route has it twice. If the log has any work there for the
   program, even of 0.00, it pays all of its lines there, though one might be for the stop that was
   given up. If not, they're all disputed, as is work at the start if the return to that port was
@@ -118,19 +162,19 @@ If there's an invoice, the log is settled first, and then its lines apply:
   The other fees are added up, and divided by the agreed shares.
 - The ship lines cover the log's miles and delays, and the logged work that no line replaced. What
   they come to beyond that is the *adjustment*, which may be negative. It's divided in proportion to
-  each program's *sailing*: its shared part and requests, less its refund and its requested delays.
-  But if it's more than all of the sailing, each program takes an amount equal to its own sailing,
-  and the rest is divided by the agreed shares.
+  each program's *sailing*, which is its shared part and requests, less its refund and its requested
+  delays. But if it's more than all of the sailing, each program takes an amount equal to its own
+  sailing, and the rest is divided by the agreed shares.
 - An invoice is refused as too low if a negative adjustment is larger than all of the sailing.
 - The ship's cost is the invoice's total, less its disputed lines. The agreed amounts and the
   departures don't change.
 
-Each bill has an `adjustment` and `fees`, which are 0.00 without an invoice. With one, the settlement
-has an `invoice`, with its `total`, the `disputed` sum, the log's cost as `logged`, and its `lines`.
-Each has its number as `line`, its `amount` and an `outcome`, which is `"ship"`, `"shared"`,
-`"disputed"` or `{"charged": "PROGRAM"}`.
+In the JSON, each bill has an `adjustment` and `fees`, which are 0.00 without an invoice. With one,
+the settlement has an `invoice`, with its `total`, the `disputed` sum, the log's cost as `logged`, and
+its `lines`. Each has its number as `line`, its `amount` and an `outcome`, which is `"ship"`,
+`"shared"`, `"disputed"` or `{"charged": "PROGRAM"}`.
 
-Any caps apply last:
+### Caps
 
 - A cap covers none of a program's requests, whether diversions, skips or delays. Those are set
   aside, less its refund, and it pays them in full.
@@ -140,13 +184,14 @@ Any caps apply last:
   program with a cap takes none, even if it has room. A cap of null is the same as none.
 - If something is cut, and no program without a cap has a share, the voyage is refused. Any other
   refusal comes first.
-- Each bill has a `transfer`, which is negative for a cut, positive for a part of the cuts, and
-  otherwise 0.00. The final bill includes it, and what's due and the credit follow from that. The
-  agreed amounts and what was paid don't change.
-- Each bill has an `over_cap`, which is what its final bill comes to beyond its cap. It's 0.00 if
-  the bill is within its cap, or has none.
 
-[NOTES.md](NOTES.md) has what the spec's owner has decided, and the finer rules.
+Each bill has a `transfer`, which is negative for a cut, positive for a part of the cuts, and otherwise
+0.00. The final bill includes it, and the agreed amounts and what was paid don't change. The report
+has a Transfer column if any program has a cap.
+
+Each bill also has an `over_cap`, which is what its final bill comes to beyond its cap, and otherwise
+0.00. If any bill is over its cap, the command still exits with 0, but the report ends with a blank
+line, and then a line for each such bill, such as `tide is 200.00 over its cap of 700.00`.
 
 ## Limits, and how to avoid them
 
@@ -166,11 +211,13 @@ Any caps apply last:
   line, or as a fee with the `entry` of the request. Work at a skipped station has to be on a work
   line to be disputed.
 
-## The library
+## Calling the library
 
 Add it with `stet add DIR ocean/resettle`, where DIR is this folder. [resettle.stet](resettle.stet)
-lists its types. `settle` fails with a `Refusal`, which says what's wrong, and in which log entry or
-invoice line.
+lists its types, and `work_out` in [src/settlement.stet](src/settlement.stet) lists the steps of a
+settlement. `settle` fails with a `Refusal`, which says what's wrong, and in which log entry or
+invoice line. The command refuses a negative amount as it reads the JSON, but building a `Voyage` with
+one in Stet panics.
 
 ```stet
 import ocean/resettle { Program, Stop, Visit, Voyage, settle }
@@ -206,13 +253,14 @@ proved to be less than a cent from its exact share.
 4. **Weather, savings and refunds.** These are shared or refunded as described above, and nobody gets
    back more than it was charged. With no departures, each shared part is exactly what was agreed.
 5. **Work.** Without an invoice, the ship's cost is the log's, and a program pays for just its logged
-   work. No stop is both made and skipped. Nobody pays a work line at a place where the ship never was.
+   work. Each stop is made or skipped, and never both. Nobody pays a work line at a place where the
+   ship never was, but such work is still paid for if the operator puts it in a ship line or a fee.
 6. **The invoice.** Each line is listed with its outcome, and the ship's cost is the undisputed lines.
    The work, fees and adjustments are as described above. Ship lines alone that come to the log's
    cost leave the work as it was logged, and add no adjustment or fee.
 7. **Caps.** The cuts and transfers are as described above, and no cut pays for requests, work or
    fees. The transfers add up to zero, and none adds to a bill that has a cap. Nothing moves unless a
-   bill is over its cap, and `over_cap` is exact.
+   bill is over its cap before the cuts, and `over_cap` is exact.
 8. **Refusals.** A voyage that isn't sound is refused. A sound one can only be refused if it's
    beyond the size given above, or if every program that has a share has a cap. A refusal that names
    an entry or a line names the first wrong one, unless it's for size. `settle` never panics.

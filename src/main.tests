@@ -4,6 +4,8 @@ import ./problems { Refusal }
 import ./samples { call, capped, invoiced, job, stormy }
 import ../resettle { Settlement }
 
+const readme: Str = embed "../README.md"
+const small: Str = embed "../examples/small.json"
 const spring: Str = embed "../examples/spring.json"
 const spring_report: Str = embed "../examples/spring.txt"
 const recall: Str = embed "../examples/recall.json"
@@ -23,6 +25,14 @@ pub fn refused(message: Str) -> CommandResult {
 
 pub fn run_spring_with(before: Str, after: Str) -> CommandResult {
   run_command("", input: spring.replace(before, after))
+}
+
+test "the README shows a whole voyage, and the report that it gets" with scenarios {
+  expect readme.contains("```json\n{small}```")
+  with_tool(() => {
+    printed = run_command("", input: small)
+    expect printed.exit_code == 0 and readme.contains("```text\n{printed.stdout}```")
+  })
 }
 
 test "the example is settled from a file or from standard input" with scenarios {
