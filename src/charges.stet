@@ -173,8 +173,10 @@ fn diversion_amount(voyage: Voyage, changes: [Change], start: Size, reason: Reas
 
   var sum: i128 = 0  // Only the whole diversion has to fit in 64 bits.
   for at in start..voyage.log.size {
-    // What's been added and what's left make the whole, and no log is long enough to fill 128 bits.
+    // What's been added and what's left make the whole.
     invariant sum + rules.diversion_from(voyage, at, reason) == whole
+
+    // No log is long enough to fill 128 bits.
     invariant at * Int.min_value() <= sum <= at * Int.max_value()
 
     match voyage.log[at] {
